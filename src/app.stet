@@ -1,7 +1,7 @@
 // The state of the interface, and what the player can do to it. Nothing here knows about the
 // screen.
 import ./fishery { Boat, Ground, Net, Week, boat_count, week_count }
-import ./plan { Order, Plan }
+import ./plans { Order, Plan }
 
 pub type App {
   pub readonly plan: Plan = Plan.habitual(),

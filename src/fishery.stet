@@ -6,27 +6,59 @@ pub const week_count = 8
 // The first week is 0.
 pub type Week = Int where 0 <= it < week_count
 
-pub table Ground | title: Str     | short_title: Str {
-  rost           | "Røstbanken"   | "Røs"
-  vestfjord      | "Vestfjorden"  | "Ves"
-  egga           | "Egga"         | "Egg"
-  malangen       | "Malangen"     | "Mal"
-  fugloy         | "Fugløybanken" | "Fug"
-  nordkapp       | "Nordkapp"     | "Nor"
+// Nothing in this fishery comes near ten times its usual value.
+pub type Percent = Int where 0 <= it <= 1000
+
+// A ground's real stock of a species is within `stock_spread` percent of its reputation, and a
+// trip's luck moves its catch by up to `luck_spread` percent more.
+pub table Species | title: Str | price: Int | stock_spread: Int | luck_spread: Int {
+  cod             | "Cod"      | 28         | 40                | 20
+  haddock         | "Haddock"  | 18         | 40                | 20
+  saithe          | "Saithe"   | 12         | 40                | 20
+  redfish         | "Redfish"  | 10         | 80                | 40
 }
 
-pub table Net | title: Str | key: Char {
-  gillnet     | "gillnet"  | 'g'
-  seine       | "seine"    | 's'
-  trawl       | "trawl"    | 't'
+pub const species_count = 4
+
+// `miles` is the distance along the coast. The fish are running in `best_week`.
+pub table Ground | title: Str     | short_title: Str | miles: Int | best_week: Week {
+  rost           | "Røstbanken"   | "Røs"            | 0          | 2
+  vestfjord      | "Vestfjorden"  | "Ves"            | 60         | 5
+  egga           | "Egga"         | "Egg"            | 150        | 1
+  malangen       | "Malangen"     | "Mal"            | 210        | 0
+  fugloy         | "Fugløybanken" | "Fug"            | 270        | 4
+  nordkapp       | "Nordkapp"     | "Nor"            | 380        | 7
 }
 
-pub table Boat | title: Str | home: Ground | usual_net: Net {
-  terna        | "Terna"    | :vestfjord   | :gillnet
-  lunde        | "Lunde"    | :rost        | :gillnet
-  krykkja      | "Krykkja"  | :fugloy      | :seine
-  skarven      | "Skarven"  | :egga        | :trawl
-  havorn       | "Havørn"   | :nordkapp    | :trawl
+pub const ground_count = 6
+
+// What an ordinary boat is said to catch there in a day, in the order of `Species.all`.
+table reputations(ground: Ground) -> [Int; species_count] {
+  :rost      => [950, 0, 800, 50]
+  :vestfjord => [1150, 250, 0, 35]
+  :egga      => [0, 600, 2100, 70]
+  :malangen  => [650, 550, 650, 45]
+  :fugloy    => [0, 1250, 800, 35]
+  :nordkapp  => [800, 850, 0, 50]
+}
+
+pub fn Ground.reputation(self, species: Species) -> Int { reputations(self)[Int(species)] }
+
+pub fn Ground.holds(self, species: Species) -> Bool { @reputation(species) > 0 }
+
+// `grips` says how well the net catches each of `Species.all`.
+pub table Net | title: Str | key: Char | daily_cost: Int | grips: [Percent; species_count] {
+  gillnet     | "gillnet"  | 'g'       | 3000            | [115, 40, 110, 100]
+  seine       | "seine"    | 's'       | 4000            | [65, 105, 45, 45]
+  trawl       | "trawl"    | 't'       | 9000            | [145, 145, 160, 230]
+}
+
+pub table Boat | title: Str | home: Ground | usual_net: Net | power: Percent | daily_cost: Int {
+  terna        | "Terna"    | :vestfjord   | :gillnet       | 85             | 3000
+  lunde        | "Lunde"    | :rost        | :gillnet       | 90             | 4000
+  krykkja      | "Krykkja"  | :fugloy      | :seine         | 100            | 5500
+  skarven      | "Skarven"  | :egga        | :trawl         | 110            | 7000
+  havorn       | "Havørn"   | :nordkapp    | :trawl         | 125            | 9500
 }
 
 pub const boat_count = 5

@@ -1,0 +1,56 @@
+// One boat's week on one ground: what it costs, and what it catches for a given stock and luck.
+import ./fishery { Boat, Ground, Net, Percent, Species, Week, boat_count }
+import ./plans { Plan }
+
+const daily_cost_per_mile = 20
+
+// The catch is at its peak in a ground's best week, and falls away on each side to a floor.
+const run_peak = 130
+const run_fall_per_week = 12
+const run_floor = 70
+
+const percent_lost_per_neighbor = 12
+
+pub type Neighbors = Int where 0 <= it < boat_count
+
+// `neighbors` counts the fleet's other boats on the same ground that week.
+pub data Trip { week: Week, boat: Boat, ground: Ground, net: Net, neighbors: Neighbors }
+
+// Returns the trip that the boat would make to this ground, if the others kept to the plan.
+pub fn considered(plan: Plan, week: Week, boat: Boat, ground: Ground) -> Trip {
+  neighbors = Boat.all.count(other => other != boat and plan.order(week, other).ground == ground)
+  Trip { week, boat, ground, net: plan.order(week, boat).net, neighbors }
+}
+
+// Returns none if the boat is to stay in port.
+pub fn planned(plan: Plan, week: Week, boat: Boat) -> Trip? {
+  considered(plan, week, boat, try plan.order(week, boat).ground)
+}
+
+pub fn Trip.daily_cost(self) -> Int {
+  miles_from_home = (@ground.miles - @boat.home.miles).abs()
+  @boat.daily_cost + @net.daily_cost + miles_from_home * daily_cost_per_mile
+}
+
+// How well the fish are running on this ground in this week.
+pub fn Trip.run(self) -> Percent {
+  max(run_peak - run_fall_per_week * (@week - @ground.best_week).abs(), run_floor)
+}
+
+// A day's catch if the ground lives up to its reputation, and luck is even. Redfish lie on the
+// bottom all season, so a poor week or a crowded ground gives as many of them for less of the rest.
+pub fn Trip.usual_catch(self, species: Species) -> Size {
+  claim (result > 0) == @ground.holds(species)
+
+  (run, share) = if species is :redfish {
+    (100, 100)
+  } else {
+    (@run(), 100 - percent_lost_per_neighbor * @neighbors)
+  }
+
+  @ground.reputation(species) * @boat.power * @net.grips[Int(species)] * run * share / 100_000_000
+}
+
+pub fn daily_catch(usual: Size, stock: Percent, luck: Percent) -> Size {
+  usual * stock * luck / 10_000
+}
