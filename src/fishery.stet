@@ -9,13 +9,15 @@ pub type Week = Int where 0 <= it < week_count
 // Nothing in this fishery comes near ten times its usual value.
 pub type Percent = Int where 0 <= it <= 1000
 
-// A ground's real stock of a species is within `stock_spread` percent of its reputation, and a
-// trip's luck moves its catch by up to `luck_spread` percent more.
-pub table Species | title: Str | price: Int | stock_spread: Int | luck_spread: Int {
-  cod             | "Cod"      | 28         | 40                | 20
-  haddock         | "Haddock"  | 18         | 40                | 20
-  saithe          | "Saithe"   | 12         | 40                | 20
-  redfish         | "Redfish"  | 10         | 80                | 40
+// The five boats share each `allowance` for the season. A ground's real stock of a species is
+// within `stock_spread` percent of its reputation, and a trip's luck moves its catch by up to
+// `luck_spread` percent more.
+pub table Species | title: Str | allowance: Int | price: Int | stock_spread: Int
+    | luck_spread: Int {
+  cod     | "Cod"     | 170_000 | 28 | 40 | 20
+  haddock | "Haddock" | 180_000 | 18 | 40 | 20
+  saithe  | "Saithe"  | 200_000 | 12 | 40 | 20
+  redfish | "Redfish" | 7_000   | 10 | 80 | 40
 }
 
 pub const species_count = 4

@@ -1,0 +1,28 @@
+// What a trip really brought up.
+import arrays
+import ./fishery { Species, species_count }
+import ./seas { Sea }
+import ./trips { Trip }
+
+// Monday to Saturday.
+pub const days_per_week = 6
+
+pub type Days = Int where 0 <= it <= days_per_week
+
+pub type Haul { pub readonly trip: Trip, daily_catches: [Size; species_count], pub days: Days }
+
+// The trip as it leaves port, with no days fished yet.
+pub fn Haul.new(trip: Trip, sea: Sea) -> Haul {
+  daily_catches = arrays.map(Species.all, species => sea.daily_catch(trip, species))
+  Haul { trip, daily_catches, days: 0 }
+}
+
+pub fn Haul.daily_catch(self, species: Species) -> Size { @daily_catches[Int(species)] }
+
+pub fn Haul.daily_earnings(self) -> Int {
+  Species.all.sum(species => @daily_catch(species) * species.price) - @trip.daily_cost()
+}
+
+pub fn Haul.weight(self, species: Species) -> Int { @days * @daily_catch(species) }
+
+pub fn Haul.earnings(self) -> Int { @days * @daily_earnings() }
