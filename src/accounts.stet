@@ -23,6 +23,10 @@ pub fn Books.left(self, species: Species) -> Int { species.allowance - @caught(s
 pub fn Books.is_used_up(self, species: Species) -> Bool { @left(species) <= 0 }
 
 pub fn Books.is_open(self, ground: Ground) -> Bool {
+  claim result == every species: Species {
+    ground.reputation(species) == 0 or @caught(species) < species.allowance
+  }
+
   not Species.all.any(species => ground.holds(species) and @is_used_up(species))
 }
 
@@ -35,20 +39,105 @@ pub fn Books.poorest_boat(self) -> Boat {
   poorest
 }
 
-pub fn Books.score(self) -> Int { @earned(@poorest_boat()) }
+pub fn Books.score(self) -> Int {
+  claim every boat: Boat { result <= @earned(boat) }
+  claim Boat.all.any(boat => result == @earned(boat))
+
+  @earned(@poorest_boat())
+}
 
 // Plays one week of the plan in this sea, and returns a haul for each boat that was to sail.
 pub fn Books.fish_week(edit self, plan: Plan, week: Week, sea: Sea) -> List<Haul> {
+  // Every fish counts, and each boat is paid for its own.
+  claim every species: Species {
+    @caught(species) == (old self).caught(species) + result.sum(haul => haul.weight(species))
+  }
+
+  claim every boat: Boat {
+    @earned(boat) == (old self).earned(boat) + result.sum(haul => pay_from(haul, boat))
+  }
+
+  // Not one more fish is caught of a species whose allowance is gone.
+  claim every species: Species {
+    if (old self).caught(species) >= species.allowance {
+      @caught(species) == (old self).caught(species)
+    }
+  }
+
+  // An allowance is never overfished by as much as one day's catch.
+  claim every species: Species {
+    if (old self).caught(species) < species.allowance {
+      @caught(species) < species.allowance + result.sum(haul => haul.daily_catch(species))
+    }
+  }
+
+  // The hauls are those of the plan, in this sea.
+  claim every boat: Boat {
+    if trips.planned(plan, week, boat) is some(trip) { result.any(haul => haul.trip == trip) }
+  }
+
+  claim every haul in result {
+    trips.planned(plan, week, haul.trip.boat) == haul.trip and haul.is_from(sea)
+  }
+
+  // Nobody fishes a closed ground, and nobody loses a day on one that stays open.
+  claim every haul in result {
+    if not (old self).is_open(haul.trip.ground) { haul.days == 0 }
+  }
+
+  claim every haul in result {
+    if @is_open(haul.trip.ground) { haul.days == days_per_week }
+  }
+
   var fleet = Boat.all.filter_map(boat => Haul.new(try trips.planned(plan, week, boat), sea))
-  for _ in 0..days_per_week { @fish_day(edit fleet) }
+  for day in 0..days_per_week {
+    invariant every haul in fleet {
+      if @is_open(haul.trip.ground) { haul.days == day }
+    }
+
+    @fish_day(edit fleet)
+  }
+
   fleet
 }
 
 // Every boat goes by the books as they stood in the morning, so none is favored by its place in the
 // list.
 fn Books.fish_day(edit self, edit fleet: [Haul]) {
+  claim every i in 0..fleet.size {
+    fleet[i].trip == (old fleet)[i].trip
+      and fleet[i].daily_catches == (old fleet)[i].daily_catches
+      and fleet[i].days
+        == (old fleet)[i].days + if (old self).is_open(fleet[i].trip.ground) { 1 } else { 0 }
+  }
+
+  claim every species: Species {
+    if (old self).is_used_up(species) { @caught(species) == (old self).caught(species) }
+  }
+
+  claim every species: Species {
+    @caught(species) - fleet.sum(haul => haul.weight(species))
+      == (old self).caught(species) - (old fleet).sum(haul => haul.weight(species))
+  }
+
+  claim every boat: Boat {
+    @earned(boat) - fleet.sum(haul => pay_from(haul, boat))
+      == (old self).earned(boat) - (old fleet).sum(haul => pay_from(haul, boat))
+  }
+
+  claim every species: Species {
+    0
+      <= @caught(species) - (old self).caught(species)
+      <= fleet.sum(haul => haul.daily_catch(species))
+  }
+
   morning = self
   for edit haul in fleet {
+    invariant every boat: Boat {
+      @earned(boat) - fleet.sum(each => pay_from(each, boat))
+        == morning.earned(boat) - (old fleet).sum(each => pay_from(each, boat))
+    }
+
     if morning.is_open(haul.trip.ground) {
       haul.days += 1
       @enter_day(haul)
@@ -57,6 +146,19 @@ fn Books.fish_day(edit self, edit fleet: [Haul]) {
 }
 
 fn Books.enter_day(edit self, haul: Haul) {
+  claim every species: Species {
+    @caught(species) == (old self).caught(species) + haul.daily_catch(species)
+  }
+
+  claim every boat: Boat {
+    @earned(boat)
+      == (old self).earned(boat) + if boat == haul.trip.boat { haul.daily_earnings() } else { 0 }
+  }
+
   for species in Species.all { @weights[Int(species)] += haul.daily_catch(species) }
   @earnings[Int(haul.trip.boat)] += haul.daily_earnings()
+}
+
+spec fn pay_from(haul: Haul, boat: Boat) -> Int {
+  if haul.trip.boat == boat { haul.days * haul.daily_earnings() } else { 0 }
 }
