@@ -10,6 +10,10 @@ pub data Bounds { low: Percent, high: Percent } where low <= high
 
 pub fn Bounds.has(self, value: Int) -> Bool { @low <= value <= @high }
 
+pub spec fn Bounds.is_within(self, other: Bounds) -> Bool {
+  other.low <= @low and @high <= other.high
+}
+
 fn around_usual(spread: Int) -> Bounds { Bounds { low: 100 - spread, high: 100 + spread } }
 
 pub fn stock_bounds(species: Species) -> Bounds { around_usual(species.stock_spread) }
@@ -20,9 +24,20 @@ type PerSpecies = [Percent; species_count]
 
 // Luck is drawn ahead for every boat and week, so changing one order doesn't reroll the others.
 pub type Sea { stocks: [PerSpecies; ground_count], lucks: [[PerSpecies; boat_count]; week_count] }
+  claim every week: Week {
+    every boat: Boat {
+      every species: Species {
+        luck_bounds(species).has(@lucks[week][Int(boat)][Int(species)])
+      }
+    }
+  }
 
 // Draws a sea in which each stock is within the bounds that `known` gives for it.
 pub fn Sea.draw(edit rng: Rng, known: fn(Ground, Species) -> Bounds) -> Sea {
+  claim every ground: Ground {
+    every species: Species { known(ground, species).has(result.stock(ground, species)) }
+  }
+
   var sea = Sea {
     stocks: [[100; species_count]; ground_count],
     lucks: [[[100; species_count]; boat_count]; week_count],

@@ -13,6 +13,9 @@ const percent_lost_per_neighbor = 12
 
 pub type Neighbors = Int where 0 <= it < boat_count
 
+// The best that the tables allow is about 5,500 kg a day.
+pub type UsualCatch = Int where 0 <= it <= 10_000
+
 // `neighbors` counts the fleet's other boats on the same ground that week.
 pub data Trip { week: Week, boat: Boat, ground: Ground, net: Net, neighbors: Neighbors }
 
@@ -39,7 +42,7 @@ pub fn Trip.run(self) -> Percent {
 
 // A day's catch if the ground lives up to its reputation, and luck is even. Redfish lie on the
 // bottom all season, so a poor week or a crowded ground gives as many of them for less of the rest.
-pub fn Trip.usual_catch(self, species: Species) -> Size {
+pub fn Trip.usual_catch(self, species: Species) -> UsualCatch {
   claim (result > 0) == @ground.holds(species)
 
   (run, share) = if species is :redfish {
@@ -51,6 +54,6 @@ pub fn Trip.usual_catch(self, species: Species) -> Size {
   @ground.reputation(species) * @boat.power * @net.grips[Int(species)] * run * share / 100_000_000
 }
 
-pub fn daily_catch(usual: Size, stock: Percent, luck: Percent) -> Size {
+pub fn daily_catch(usual: UsualCatch, stock: Percent, luck: Percent) -> Size {
   usual * stock * luck / 10_000
 }

@@ -1,0 +1,91 @@
+// What the fleet has learned about the stocks. For each species on each ground, it keeps the lowest
+// and highest stock that could have given all the hauls so far.
+import arrays
+import ./fishery { Ground, Percent, Species, ground_count, species_count }
+import ./hauls { Haul }
+import ./seas { Bounds, Sea, luck_bounds, stock_bounds }
+import ./trips { Trip, UsualCatch, daily_catch }
+
+pub type Chart { stocks: [[Bounds; species_count]; ground_count] }
+
+// At first, the fleet knows only each ground's reputation.
+pub fn Chart.new() -> Chart {
+  claim every ground: Ground {
+    every species: Species { result.stock(ground, species) == stock_bounds(species) }
+  }
+
+  Chart { stocks: [arrays.map(Species.all, species => stock_bounds(species)); ground_count] }
+}
+
+pub fn Chart.stock(self, ground: Ground, species: Species) -> Bounds {
+  @stocks[Int(ground)][Int(species)]
+}
+
+pub spec fn Chart.allows(self, sea: Sea) -> Bool {
+  every ground: Ground {
+    every species: Species { @stock(ground, species).has(sea.stock(ground, species)) }
+  }
+}
+
+pub spec fn Chart.is_within(self, other: Chart) -> Bool {
+  every ground: Ground {
+    every species: Species {
+      @stock(ground, species).is_within(other.stock(ground, species))
+    }
+  }
+}
+
+pub fn Chart.learn(edit self, haul: Haul) {
+  claim @is_within(old self)
+  claim every sea: Sea {
+    if (old self).allows(sea) and haul.is_from(sea) { @allows(sea) }
+  }
+
+  // A boat that was shut out never saw what it would have caught.
+  claim if haul.days == 0 { self == old self }
+
+  if haul.days == 0 { return }
+  for species in Species.all { @learn_of(species, haul) }
+}
+
+fn Chart.learn_of(edit self, species: Species, haul: Haul) {
+  claim @is_within(old self)
+  claim every sea: Sea {
+    if (old self).allows(sea) and haul.is_from(sea) { @allows(sea) }
+  }
+
+  edit stock = @stocks[Int(haul.trip.ground)][Int(species)]
+  usual = haul.trip.usual_catch(species)
+  stock = narrowed(stock, usual, luck_bounds(species), haul.daily_catch(species))
+}
+
+// Rules out the stocks that are too small to give this catch with the best luck, and those that are
+// too large to give it with the worst.
+fn narrowed(stock: Bounds, usual: UsualCatch, luck: Bounds, caught: Size) -> Bounds {
+  claim result.is_within(stock)
+  claim every real_stock: Percent {
+    if stock.has(real_stock)
+        and daily_catch(usual, real_stock, luck.low)
+          <= caught
+          <= daily_catch(usual, real_stock, luck.high) {
+      result.has(real_stock)
+    }
+  }
+
+  var low = stock.low, high = stock.high
+  while low < high and daily_catch(usual, low, luck.high) < caught { low += 1 }
+  while low < high and daily_catch(usual, high, luck.low) > caught { high -= 1 }
+  Bounds { low, high }
+}
+
+// The least and the most that the trip can catch in a day.
+pub fn Chart.daily_range(self, trip: Trip, species: Species) -> (Size, Size) {
+  claim every sea: Sea {
+    if @allows(sea) { result.0 <= sea.daily_catch(trip, species) <= result.1 }
+  }
+
+  usual = trip.usual_catch(species)
+  stock = @stock(trip.ground, species)
+  luck = luck_bounds(species)
+  (daily_catch(usual, stock.low, luck.low), daily_catch(usual, stock.high, luck.high))
+}

@@ -1,0 +1,63 @@
+import random
+import ./fishery { Boat }
+
+const trawl_at_egga = Trip { week: 0, boat: :krykkja, ground: :egga, net: :trawl, neighbors: 0 }
+
+fn sea_of(seed: Int) -> Sea {
+  var rng = random.new(seed)
+  Sea.draw(edit rng, (_, species) => stock_bounds(species))
+}
+
+fn fished(trip: Trip, sea: Sea) -> Haul {
+  var haul = Haul.new(trip, sea)
+  haul.days = 1
+  haul
+}
+
+test "a catch rules out the stocks that no luck could explain" {
+  stock = Bounds { low: 20, high: 180 }
+  luck = Bounds { low: 60, high: 140 }
+  expect narrowed(stock, 1000, luck, 420) == Bounds { low: 30, high: 70 }
+  expect narrowed(stock, 1000, luck, 2520) == Bounds { low: 180, high: 180 }
+  expect narrowed(stock, 0, luck, 0) == stock
+}
+
+test "a haul teaches about its own ground alone" {
+  var chart = Chart.new()
+  chart.learn(fished(trawl_at_egga, sea_of(1)))
+  for ground in Ground.all {
+    expect (chart.stock(ground, :redfish) != stock_bounds(:redfish)) == (ground == :egga)
+  }
+}
+
+test "the chart keeps just the stocks that some luck could explain" (
+  seed: Int,
+  trip: Trip,
+  species: Species,
+) {
+  haul = fished(trip, sea_of(seed))
+  var chart = Chart.new()
+  chart.learn(haul)
+
+  usual = trip.usual_catch(species)
+  spread = species.luck_spread
+  for stock in 100 - species.stock_spread..=100 + species.stock_spread {
+    least = usual * stock * (100 - spread) / 10_000
+    most = usual * stock * (100 + spread) / 10_000
+    expect chart.stock(trip.ground, species).has(stock)
+      == (least <= haul.daily_catch(species) <= most)
+  }
+}
+
+test "many hauls close in on the real stock" {
+  sea = sea_of(each(1..=10))
+  var chart = Chart.new()
+  for week in 0..8 {
+    for boat in Boat.all {
+      chart.learn(fished(Trip { ..trawl_at_egga, week, boat }, sea))
+    }
+  }
+
+  known = chart.stock(:egga, :redfish)
+  expect known.has(sea.stock(:egga, :redfish)) and known.high - known.low <= 25
+}
