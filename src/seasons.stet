@@ -1,0 +1,81 @@
+// One season, from the first plan to the final score. The real sea is private to this module.
+import random
+import ./accounts { Books }
+import ./charts { Chart }
+import ./fishery { Boat, Species, Week, week_count }
+import ./hauls { Haul }
+import ./plans { Plan }
+import ./seas { Sea, stock_bounds }
+
+// What a boat has to earn in a season for its crew to live on.
+pub const living = 750_000
+
+pub type Season {
+  sea: Sea,
+  pub readonly plan: Plan,
+  pub readonly books: Books,
+  pub readonly chart: Chart,
+  pub readonly reports: List<Report>,
+}
+  claim @reports.size <= week_count
+  // The estimates never rule out the truth.
+  claim @chart.allows(@sea)
+  // The allowances are charged for all the fish in the reports, and for nothing else.
+  claim every species: Species {
+    @books.caught(species) == @reports.sum(report => report.weight(species))
+  }
+
+// A week that has been played.
+pub data Report { hauls: List<Haul>, chart_before: Chart, books_before: Books, books_after: Books }
+
+spec fn Report.weight(self, species: Species) -> Int { @hauls.sum(haul => haul.weight(species)) }
+
+pub type Refusal = already_played | season_over
+
+pub fn Season.new(seed: Int) -> Season {
+  var rng = random.new(seed)
+  sea = Sea.draw(edit rng, (_, species) => stock_bounds(species))
+  Season { sea, plan: Plan.habitual(), books: Books.new(), chart: Chart.new(), reports: [] }
+}
+
+// Returns none when the season is over.
+pub fn Season.next_week(self) -> Week? { Week.of(@reports.size) }
+
+pub fn Season.is_played(self, week: Week) -> Bool { week < @reports.size }
+
+pub fn Season.is_won(self) -> Bool {
+  claim result
+    == (@reports.size == week_count and every boat: Boat { @books.earned(boat) >= living })
+
+  @next_week() is none and @books.score() >= living
+}
+
+// Adopts another plan, unless it differs in a week that has been played.
+pub fn Season.revise(edit self, plan: Plan) {
+  claim succeeds == every week in 0..@reports.size { plan.weeks[week] == (old @plan).weeks[week] }
+  claim identical(self, if succeeds { Season { ..old self, plan } } else { old self })
+
+  for week in 0..@reports.size {
+    if plan.weeks[week] != @plan.weeks[week] { fail Refusal.already_played }
+  }
+
+  @plan = plan
+}
+
+pub fn Season.play_week(edit self) {
+  claim fails == (old @reports.size == week_count)
+  claim if fails { identical(self, old self) }
+  claim if succeeds {
+    @reports.size == old @reports.size + 1 and @reports[..old @reports.size] == old @reports
+  }
+
+  claim @plan == old @plan and @sea == old @sea
+  claim @chart.is_within(old @chart)
+
+  week = @next_week() else fail Refusal.season_over
+  books_before = @books
+  chart_before = @chart
+  hauls = @books.fish_week(@plan, week, @sea)
+  for haul in hauls { @chart.learn(haul) }
+  @reports.push(Report { hauls, chart_before, books_before, books_after: @books })
+}

@@ -1,0 +1,52 @@
+import ./plans { Order }
+
+fn played_out(seed: Int, plan: Plan) -> Season {
+  var season = Season.new(seed)
+  season.revise(plan)
+  for _ in 0..week_count { season.play_week() }
+  season
+}
+
+test "a season has eight weeks" {
+  var season = played_out(1, Plan.habitual())
+  expect season.next_week() is none
+  expect season.play_week() fails :season_over
+}
+
+test "the weeks ahead can be changed, but not one that has been played" {
+  var season = Season.new(1), plan = Plan.habitual()
+  season.play_week()
+  plan.set(1, :terna, Order { ground: none, net: :seine })
+  season.revise(plan)
+  expect season.plan == plan
+
+  plan.set(0, :terna, Order { ground: none, net: :seine })
+  expect season.revise(plan) fails :already_played
+}
+
+test "fishing from habit uses up the redfish, and keeps the whole fleet in port" {
+  season = played_out(each(1..=20), Plan.habitual())
+  expect season.books.is_used_up(:redfish) and not season.is_won()
+  expect season.reports[7].hauls.all(haul => haul.days == 0)
+}
+
+test "every haul is in the range that the chart gave for it" (seed: Int, plan: Plan) {
+  for report in played_out(seed, plan).reports {
+    for haul in report.hauls {
+      for species in Species.all {
+        (least, most) = report.chart_before.daily_range(haul.trip, species)
+        expect least * haul.days <= haul.weight(species) <= most * haul.days
+      }
+    }
+  }
+}
+
+test "a week narrows the estimates for the grounds that were fished" {
+  var season = Season.new(1)
+  season.play_week()
+  for boat in Boat.all {
+    expect season.chart.stock(boat.home, :redfish) != stock_bounds(:redfish)
+  }
+
+  expect season.chart.stock(:malangen, :redfish) == stock_bounds(:redfish)
+}
