@@ -5,6 +5,7 @@ import ./charts { Chart }
 import ./fishery { Boat, Species, Week, week_count }
 import ./hauls { Haul }
 import ./plans { Plan }
+import ./projections { Outlook, project }
 import ./seas { Sea, stock_bounds }
 
 // What a boat has to earn in a season for its crew to live on.
@@ -48,6 +49,18 @@ pub fn Season.is_won(self) -> Bool {
     == (@reports.size == week_count and every boat: Boat { @books.earned(boat) >= living })
 
   @next_week() is none and @books.score() >= living
+}
+
+pub fn Season.outlook(self) -> Outlook { project(@plan, @reports.size, @books, @chart) }
+
+// Two fleets that have seen the same things get the same projection, however their seas differ.
+pub proof fn outlook_ignores_the_sea(a: Season, b: Season) {
+  require a.plan == b.plan and a.reports.size == b.reports.size
+  require a.books == b.books and a.chart == b.chart
+
+  claim if a.outlook() returns first {
+    if b.outlook() returns second { first == second }
+  }
 }
 
 // Adopts another plan, unless it differs in a week that has been played.

@@ -1,0 +1,85 @@
+// Projects the rest of the season by playing the plan in many imagined seas, by the same rules as
+// the real one. Each is drawn from the chart, and this module is never given the real sea.
+import random
+import ./accounts { Books }
+import ./charts { Chart }
+import ./fishery { Boat, Species, Week, boat_count, species_count, week_count }
+import ./hauls { days_per_week }
+import ./plans { Plan }
+import ./seas { Sea }
+
+// With a hundred seas, a count of them is also a percentage.
+const sea_count = 100
+
+// A range leaves out this many outcomes at each end, so about nine seasons in ten fall inside it.
+const outliers = 4
+
+// The seed never changes, so a projection moves only when the plan or the chart does.
+const imagination_seed = 0
+
+pub data Range { low: Int, middle: Int, high: Int }
+
+// The chance of something, in percent.
+pub type Odds = Int where 0 <= it <= 100
+
+// Each figure is for the end of the season, and includes the weeks that have been played.
+pub type Outlook { futures: List<Future> } where futures.size == sea_count
+
+// The rest of the season in one imagined sea. The arrays are only filled in for the weeks ahead.
+data Future {
+  books: Books,
+  redfish_left: [Int; week_count] = [0; week_count],
+  is_cut_short: [[Bool; boat_count]; week_count] = [[false; boat_count]; week_count],
+}
+
+pub fn project(plan: Plan, weeks_played: Size, books: Books, chart: Chart) -> Outlook {
+  var rng = random.new(imagination_seed), futures = List<Future>()
+  for _ in 0..sea_count {
+    sea = Sea.draw(edit rng, (ground, species) => chart.stock(ground, species))
+    futures.push(play_out(plan, weeks_played, books, sea))
+  }
+
+  Outlook { futures }
+}
+
+fn play_out(plan: Plan, weeks_played: Size, books: Books, sea: Sea) -> Future {
+  var future = Future { books }
+  for week in weeks_played..week_count {
+    for haul in future.books.fish_week(plan, week, sea) {
+      future.is_cut_short[week][Int(haul.trip.boat)] = haul.days < days_per_week
+    }
+
+    future.redfish_left[week] = future.books.left(:redfish)
+  }
+
+  future
+}
+
+pub fn Outlook.range_of(self, measure: fn(Books) -> Int) -> Range {
+  likely_range(@futures.map(future => measure(future.books)))
+}
+
+pub fn Outlook.odds_of(self, happens: fn(Books) -> Bool) -> Odds {
+  @futures.count(future => happens(future.books))
+}
+
+// The chance that a closed ground costs this boat a day or more, in a week that's still ahead.
+pub fn Outlook.odds_of_closure(self, week: Week, boat: Boat) -> Odds {
+  @futures.count(future => future.is_cut_short[week][Int(boat)])
+}
+
+// What's left after a week that's still ahead.
+pub fn Outlook.redfish_left(self, week: Week) -> Range {
+  likely_range(@futures.map(future => future.redfish_left[week]))
+}
+
+fn likely_range(take outcomes: List<Int>) -> Range {
+  require outcomes.size == sea_count
+
+  outcomes.sort()
+  Range {
+    low: outcomes[outliers],
+    middle: outcomes[sea_count / 2],
+    high: outcomes[sea_count - 1 - outliers],
+  }
+}
