@@ -37,6 +37,8 @@ pub fn Haul.daily_earnings(self) -> Int {
   Species.all.sum(species => @daily_catch(species) * species.price) - @trip.daily_cost()
 }
 
+pub fn Haul.is_cut_short(self) -> Bool { @days < days_per_week }
+
 pub fn Haul.weight(self, species: Species) -> Int { @days * @daily_catch(species) }
 
 pub fn Haul.earnings(self) -> Int { @days * @daily_earnings() }

@@ -4,7 +4,6 @@ import random
 import ./accounts { Books }
 import ./charts { Chart }
 import ./fishery { Boat, Species, Week, boat_count, species_count, week_count }
-import ./hauls { days_per_week }
 import ./plans { Plan }
 import ./seas { Sea }
 
@@ -46,7 +45,7 @@ fn play_out(plan: Plan, weeks_played: Size, books: Books, sea: Sea) -> Future {
   var future = Future { books }
   for week in weeks_played..week_count {
     for haul in future.books.fish_week(plan, week, sea) {
-      future.is_cut_short[week][Int(haul.trip.boat)] = haul.days < days_per_week
+      future.is_cut_short[week][Int(haul.trip.boat)] = haul.is_cut_short()
     }
 
     future.redfish_left[week] = future.books.left(:redfish)

@@ -31,7 +31,10 @@ pub data Report { hauls: List<Haul>, chart_before: Chart, books_before: Books, b
 
 spec fn Report.weight(self, species: Species) -> Int { @hauls.sum(haul => haul.weight(species)) }
 
-pub type Refusal = already_played | season_over
+pub table Refusal | message: Str {
+  already_played  | "That week has been played. You can only change the weeks ahead."
+  season_over     | "The season is over."
+}
 
 pub fn Season.new(seed: Int) -> Season {
   var rng = random.new(seed)

@@ -1,10 +1,12 @@
 // What the screen shows, and what each key does.
 import extra/term_ui as ui
 import extra/tui { Frame, Key }
+import ./allowance_panel
 import ./app { App }
 import ./fishery { Ground, Net }
-import ./look { faint, strong }
+import ./look { caution, faint, money, money_range, plain, strong }
 import ./plan_table
+import ./seasons { living }
 
 const columns = 80
 const rows = 24
@@ -32,6 +34,7 @@ fn handle_planning_keys(edit state: App) {
 
   if ui.is_pressed(:char('p')) { state.choose_ground(none) }
   if ui.is_pressed(:char('f')) { state.fill_row() }
+  if ui.is_pressed(:enter) { state.play_week() }
 }
 
 fn is_either_pressed(key: Key, letter: Char) -> Bool {
@@ -49,7 +52,19 @@ fn draw_centered(edit screen: Frame, state: App) {
 }
 
 fn draw_planner(edit page: Frame, state: App) {
-  page.put(1, 0, "THE FISH YOU DIDN'T WANT", strong)
-  plan_table.draw(edit page, 1, state)
-  page.put(1, rows - 1, "1-6 ground  g s t net  p port  f fill  q quit", faint)
+  page.put(0, 0, "THE FISH YOU DIDN'T WANT", strong)
+  draw_score(edit page, 1, state)
+  plan_table.draw(edit page, 2, state)
+  allowance_panel.draw(edit page, 9, state)
+  if state.refusal is some(refusal) { page.put(0, rows - 2, refusal.message, caution) }
+  page.put(0, rows - 1, "1-6 ground  g s t net  p port  f fill  Enter sail  q quit", faint)
+}
+
+fn draw_score(edit page: Frame, row: Int, state: App) {
+  score = state.outlook.range_of(books => books.score())
+  odds = state.outlook.odds_of(books => books.score() >= living)
+  page.put(0, row, "The poorest boat is heading for ", plain)
+  page.append(money_range(score.low, score.high), strong)
+  page.append(". Odds that all make {money(living)}: ", plain)
+  page.append("{odds}%", look.risk_style(100 - odds))
 }

@@ -10,9 +10,20 @@ fn render(edit session: ui.Session, edit state: App) -> Frame {
 }
 
 fn frame_after(keys: Str, size: (Int, Int) = (80, 24)) -> Frame {
-  var state = App.new(), session = ui.Session.new(size)
+  var state = App.new(1), session = ui.Session.new(size)
   session.send_keys(keys)
   render(edit session, edit state)
+}
+
+// Returns the boat's eight cells, without their marks.
+fn orders_after(keys: Str, boat: Str) -> Text {
+  line = frame_after(keys).text().lines().first_where(each => each.starts_with(boat)) else ""
+  var cells = ""
+  for char in line.char_list()[..57] {
+    if char is not '!' | '?' { cells.push_char(char) } else { cells.push(' ') }
+  }
+
+  cells.words().list().join(" ")
 }
 
 // Returns the first line of the screen that starts with `start`, with single spaces between words.
@@ -22,34 +33,65 @@ fn line_after(keys: Str, start: Str) -> Text {
 }
 
 test "the plan starts with every boat on its home ground" {
-  expect line_after("", "Terna").starts_with("Terna" + " Ves g".repeat(8))
-  expect line_after("", "Havørn").starts_with("Havørn" + " Nor t".repeat(8))
+  expect orders_after("", "Terna").starts_with("Terna" + " Ves g".repeat(8))
+  expect orders_after("", "Havørn").starts_with("Havørn" + " Nor t".repeat(8))
 }
 
 test "a digit chooses the ground and a letter the net, for the selected cell alone" {
   keys = "{down}{right}4s"
-  expect line_after(keys, "Lunde").starts_with("Lunde Røs g Mal s Røs g")
-  expect line_after(keys, "Terna").starts_with("Terna Ves g Ves g Ves g")
+  expect orders_after(keys, "Lunde").starts_with("Lunde Røs g Mal s Røs g")
+  expect orders_after(keys, "Terna").starts_with("Terna Ves g Ves g Ves g")
   expect ui.highlighted_text(frame_after(keys)).trim() == "Mal s"
 }
 
 test "a boat that stayed in port goes out again with the same net" {
-  expect line_after("tp", "Terna").starts_with("Terna port Ves g")
-  expect line_after("tp6", "Terna").starts_with("Terna Nor t Ves g")
+  expect orders_after("tp", "Terna").starts_with("Terna port Ves g")
+  expect orders_after("tp6", "Terna").starts_with("Terna Nor t Ves g")
 }
 
 test "f copies an order to the later weeks" {
-  expect line_after("ll5sf", "Terna").starts_with("Terna Ves g Ves g" + " Fug s".repeat(6))
+  expect orders_after("ll5sf", "Terna").starts_with("Terna Ves g Ves g" + " Fug s".repeat(6))
 }
 
 test "the selection stops at the edges of the table" {
-  expect line_after("{up}{left}kh1", "Terna").starts_with("Terna Røs g Ves g")
+  expect orders_after("{up}{left}kh1", "Terna").starts_with("Terna Røs g Ves g")
   far_corner = "jl".repeat(20)
-  expect line_after("{far_corner}1", "Havørn").starts_with("Havørn" + " Nor t".repeat(7) + " Røs t")
+  expect orders_after("{far_corner}1", "Havørn")
+    .starts_with("Havørn" + " Nor t".repeat(7) + " Røs t")
 }
 
 test "a screen of any size is drawn, or asks for more room" (width: u8, height: u8) {
   text = frame_after("", (Int(width), Int(height))).text()
   expect text.contains("Havørn") == (width >= 80 and height >= 24)
   if 30 <= width < 80 and height > 0 { expect text.contains("Enlarge to 80 by 24") }
+}
+
+test "cells that a closure may cut short are marked, and the redfish is seen to run out" {
+  expect line_after("\r", "Terna").starts_with("Terna Ves g Ves g?Ves g!Ves g!")
+  expect line_after("", "Redfish").ends_with("gone gone kg left after the week")
+}
+
+test "the projection follows the plan" {
+  expect line_after("pf", "Terna") == "Terna" + " port".repeat(8) + " 0k 0k 0%"
+  expect line_after("pf", "The poorest")
+    == "The poorest boat is heading for 0k. Odds that all make 750k: 0%"
+}
+
+test "Enter plays a week, and moves on to the next" {
+  expect line_after("\r", "Week").starts_with("Week 1 [2] 3")
+  expect orders_after("\r4", "Terna").starts_with("Terna Ves g Mal g Ves g")
+}
+
+test "a week that has been played can't be changed" {
+  keys = "\r{left}" + each("4", "s", "p")
+  expect orders_after(keys, "Terna").starts_with("Terna Ves g Ves g")
+  expect frame_after(keys).text().contains("That week has been played")
+  expect not frame_after(keys + right).text().contains("That week has been played")
+}
+
+test "the allowances fill as the weeks are played, until the redfish is gone" {
+  expect line_after("", "Cod").contains("0 of 170 t")
+  expect frame_after("\r").text().contains("4026 of 7000 kg")
+  last_row = frame_after("\r".repeat(5)).text().lines()[13]
+  expect last_row.starts_with("Redfish  " + "█".repeat(28)) and last_row.ends_with("gone")
 }
