@@ -22,12 +22,17 @@ pub fn Books.left(self, species: Species) -> Int { species.allowance - @caught(s
 
 pub fn Books.is_used_up(self, species: Species) -> Bool { @left(species) <= 0 }
 
+// Returns a species that has closed the ground, or none if it's open.
+pub fn Books.closed_by(self, ground: Ground) -> Species? {
+  Species.all.first_where(species => ground.holds(species) and @is_used_up(species))
+}
+
 pub fn Books.is_open(self, ground: Ground) -> Bool {
   claim result == every species: Species {
     ground.reputation(species) == 0 or @caught(species) < species.allowance
   }
 
-  not Species.all.any(species => ground.holds(species) and @is_used_up(species))
+  @closed_by(ground) is none
 }
 
 pub fn Books.poorest_boat(self) -> Boat {

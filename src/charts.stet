@@ -2,7 +2,7 @@
 // and highest stock that could have given all the hauls so far.
 import arrays
 import ./fishery { Ground, Percent, Species, ground_count, species_count }
-import ./hauls { Haul }
+import ./hauls { Haul, days_per_week }
 import ./seas { Bounds, Sea, luck_bounds, stock_bounds }
 import ./trips { Trip, UsualCatch, daily_catch }
 
@@ -88,4 +88,28 @@ pub fn Chart.daily_range(self, trip: Trip, species: Species) -> (Size, Size) {
   stock = @stock(trip.ground, species)
   luck = luck_bounds(species)
   (daily_catch(usual, stock.low, luck.low), daily_catch(usual, stock.high, luck.high))
+}
+
+// The least and the most that the trip can catch in a full week.
+pub fn Chart.weight_range(self, trip: Trip, species: Species) -> (Int, Int) {
+  (least, most) = @daily_range(trip, species)
+  (least * days_per_week, most * days_per_week)
+}
+
+// The least and the most that the trip can earn in a full week.
+pub fn Chart.earnings_range(self, trip: Trip) -> (Int, Int) {
+  least = trip.daily_earnings(species => @daily_range(trip, species).0)
+  most = trip.daily_earnings(species => @daily_range(trip, species).1)
+  (least * days_per_week, most * days_per_week)
+}
+
+// A day's catch with even luck, if the stock is in the middle of its bounds.
+pub fn Chart.daily_guess(self, trip: Trip, species: Species) -> Size {
+  stock = @stock(trip.ground, species)
+  daily_catch(trip.usual_catch(species), (stock.low + stock.high) / 2, 100)
+}
+
+// A guess at what the trip earns for each kilogram of redfish that it uses up.
+pub fn Chart.worth(self, trip: Trip) -> Int {
+  trip.daily_earnings(species => @daily_guess(trip, species)) / @daily_guess(trip, :redfish)
 }

@@ -61,3 +61,24 @@ test "many hauls close in on the real stock" {
   known = chart.stock(:egga, :redfish)
   expect known.has(sea.stock(:egga, :redfish)) and known.high - known.low <= 25
 }
+
+test "a full week's haul and earnings are in their ranges" (seed: Int, trip: Trip) {
+  var haul = Haul.new(trip, sea_of(seed))
+  haul.days = 6
+  for species in Species.all {
+    (least, most) = Chart.new().weight_range(trip, species)
+    expect least <= haul.weight(species) <= most
+  }
+
+  (low, high) = Chart.new().earnings_range(trip)
+  expect low <= haul.earnings() <= high
+}
+
+test "a trip's worth is its earnings for each kilogram of redfish" {
+  expect Chart.new().worth(trawl_at_egga) == (1026 * 18 + 3964 * 12 + 161 * 10 - 16_900) / 161
+}
+
+test "the thinnest trip on the cleanest ground still has a worth" (trip: Trip) {
+  chart = Chart { stocks: [[Bounds { low: 20, high: 20 }; species_count]; ground_count] }
+  expect chart.daily_guess(trip, :redfish) > 0
+}

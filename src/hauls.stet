@@ -33,9 +33,7 @@ pub spec fn Haul.is_from(self, sea: Sea) -> Bool {
 
 pub fn Haul.daily_catch(self, species: Species) -> Size { @daily_catches[Int(species)] }
 
-pub fn Haul.daily_earnings(self) -> Int {
-  Species.all.sum(species => @daily_catch(species) * species.price) - @trip.daily_cost()
-}
+pub fn Haul.daily_earnings(self) -> Int { @trip.daily_earnings(species => @daily_catch(species)) }
 
 pub fn Haul.is_cut_short(self) -> Bool { @days < days_per_week }
 

@@ -2,7 +2,7 @@
 import random
 import ./accounts { Books }
 import ./charts { Chart }
-import ./fishery { Boat, Species, Week, week_count }
+import ./fishery { Boat, Ground, Species, Week, week_count }
 import ./hauls { Haul }
 import ./plans { Plan }
 import ./projections { Outlook, project }
@@ -46,6 +46,10 @@ pub fn Season.new(seed: Int) -> Season {
 pub fn Season.next_week(self) -> Week? { Week.of(@reports.size) }
 
 pub fn Season.is_played(self, week: Week) -> Bool { week < @reports.size }
+
+pub fn Season.has_fished(self, ground: Ground) -> Bool {
+  @reports.any(report => report.hauls.any(haul => haul.trip.ground == ground and haul.days > 0))
+}
 
 pub fn Season.is_won(self) -> Bool {
   claim result

@@ -35,6 +35,10 @@ pub fn Trip.daily_cost(self) -> Int {
   @boat.daily_cost + @net.daily_cost + miles_from_home * daily_cost_per_mile
 }
 
+pub fn Trip.daily_earnings(self, catch_of: fn(Species) -> Size) -> Int {
+  Species.all.sum(species => catch_of(species) * species.price) - @daily_cost()
+}
+
 // How well the fish are running on this ground in this week.
 pub fn Trip.run(self) -> Percent {
   max(run_peak - run_fall_per_week * (@week - @ground.best_week).abs(), run_floor)

@@ -4,6 +4,7 @@ import extra/tui { Frame, Key }
 import ./allowance_panel
 import ./app { App }
 import ./fishery { Ground, Net }
+import ./ground_panel
 import ./look { caution, faint, money, money_range, plain, strong }
 import ./plan_table
 import ./seasons { living }
@@ -56,6 +57,7 @@ fn draw_planner(edit page: Frame, state: App) {
   draw_score(edit page, 1, state)
   plan_table.draw(edit page, 2, state)
   allowance_panel.draw(edit page, 9, state)
+  ground_panel.draw(edit page, 14, state)
   if state.refusal is some(refusal) { page.put(0, rows - 2, refusal.message, caution) }
   page.put(0, rows - 1, "1-6 ground  g s t net  p port  f fill  Enter sail  q quit", faint)
 }

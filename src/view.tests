@@ -95,3 +95,18 @@ test "the allowances fill as the weeks are played, until the redfish is gone" {
   last_row = frame_after("\r".repeat(5)).text().lines()[13]
   expect last_row.starts_with("Redfish  " + "█".repeat(28)) and last_row.ends_with("gone")
 }
+
+test "the grounds are compared for the selected boat, week and net" {
+  expect line_after("jlt", "Lunde in").starts_with("Lunde in week 2, with a trawl")
+  expect line_after("", ">2") == ">2 Vestfjorden 70%↑ 2.2…7.9 0.1…0.5 - 18…438 30…200k 598?"
+  expect line_after("", "1 Røst").starts_with("1 Røstbanken +1 106%↑")
+}
+
+test "a ground loses its question mark when it has been fished" {
+  expect not line_after("\r", ">2").ends_with("?")
+  expect line_after("\r", "4 Malangen").ends_with("?")
+}
+
+test "a closed ground says which species closed it" {
+  expect line_after("\r\r\r", "4 Malangen") == "4 Malangen Closed: no redfish allowance is left"
+}

@@ -1,0 +1,57 @@
+// Draws what the selected boat could catch on each ground, in the selected week and with its net.
+import extra/tui { Frame, Style }
+import ./app { App }
+import ./catch_columns
+import ./fishery { Ground, Species, boat_count }
+import ./look { caution, danger, faint, good, plain, put_right, strong }
+import ./seasons { living }
+import ./trips { Trip }
+
+const neighbors_column = 16
+const run_column = 19
+const worth_edge = 79
+
+// What the fleet has to earn for each kilogram of redfish, on average, to give every crew a living.
+pub const needed_worth = (living * boat_count).ceil_div(Species.redfish.allowance)
+
+pub fn draw(edit frame: Frame, top: Int, state: App) {
+  net = state.selected_order().net
+  look.put_rule(edit frame, top, "{state.boat.title} in week {state.week + 1}, with a {net.title}")
+  frame.put(3, top + 1, "Ground", faint)
+  frame.put(run_column + 1, top + 1, "Run", faint)
+  catch_columns.put_headings(edit frame, top + 1)
+  put_right(edit frame, worth_edge, top + 1, "Worth", faint)
+  for ground in Ground.all {
+    draw_ground(edit frame, top + 2 + Int(ground), state, ground)
+  }
+}
+
+fn draw_ground(edit frame: Frame, row: Int, state: App, ground: Ground) {
+  season = state.season
+  is_chosen = state.selected_order().ground == ground
+  title_style = Style { ..look.ground_style(ground), bold: is_chosen }
+  frame.put(0, row, if is_chosen { ">" } else { " " }, strong)
+  frame.append("{Int(ground) + 1} {ground.title}", title_style)
+
+  if season.books.closed_by(ground) is some(species) {
+    return frame.put(run_column, row, "Closed: no {species.name} allowance is left", danger)
+  }
+
+  trip = trips.considered(season.plan, state.week, state.boat, ground)
+  if trip.neighbors > 0 {
+    frame.put(neighbors_column, row, "+{trip.neighbors}", caution)
+  }
+
+  frame.put(run_column, row, "{trip.run()}%".pad_start(4) + trend(trip), plain)
+  catch_columns.put_forecast(edit frame, row, season.chart, trip, Style { bold: is_chosen })
+
+  worth = season.chart.worth(trip)
+  worth_style = if worth >= needed_worth { good } else { caution }
+  put_right(edit frame, worth_edge, row, "{worth}", worth_style)
+  if not season.has_fished(ground) { frame.append("?", faint) }
+}
+
+fn trend(trip: Trip) -> Str {
+  if trip.week == trip.ground.best_week { return "*" }
+  if trip.week < trip.ground.best_week { "↑" } else { "↓" }
+}
