@@ -5,10 +5,13 @@ import ./plans { Order, Plan }
 import ./projections { Outlook }
 import ./seasons { Refusal, Season }
 
+pub type Page = planner | haul(Week)
+
 pub type App {
   pub readonly season: Season,
   // This is the season's outlook, kept so that it isn't worked out again for every frame.
   pub readonly outlook: Outlook,
+  pub readonly page: Page = :planner,
   // The selected cell of the table.
   pub readonly boat: Boat = :terna,
   pub readonly week: Week = 0,
@@ -59,12 +62,15 @@ fn App.adopt(edit self, plan: Plan) {
 }
 
 pub fn App.play_week(edit self) {
-  @season.play_week() catch refusal {
+  played = @season.play_week() catch refusal {
     @refusal = refusal
     return
   }
 
   @refusal = none
   @outlook = @season.outlook()
-  if @season.next_week() is some(week) { @week = week }
+  @page = :haul(played)
+  @week = @season.next_week() else played
 }
+
+pub fn App.close_page(edit self) { @page = :planner }

@@ -2,7 +2,8 @@
 import extra/tui { Frame, Style }
 import ./charts { Chart }
 import ./fishery { Species }
-import ./look { amount, faint, put_right }
+import ./hauls { Haul }
+import ./look { amount, faint, put_right, strong }
 import ./trips { Trip }
 
 // These are the columns' right edges.
@@ -34,4 +35,13 @@ pub fn put_forecast(edit frame: Frame, row: Int, chart: Chart, trip: Trip, style
 
   (low, high) = chart.earnings_range(trip)
   put_right(edit frame, earnings_edge, row, look.money_range(low, high), style)
+}
+
+pub fn put_haul(edit frame: Frame, row: Int, haul: Haul) {
+  for species in Species.all {
+    text = if haul.weight(species) == 0 { "-" } else { amount(species, haul.weight(species)) }
+    put_right(edit frame, species_edge(species), row, text, strong)
+  }
+
+  put_right(edit frame, earnings_edge, row, look.money(haul.earnings()), strong)
 }

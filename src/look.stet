@@ -2,6 +2,10 @@
 import extra/tui { Frame, Style }
 import ./fishery { Ground, Species }
 
+// Every page fits in this many cells.
+pub const columns = 80
+pub const rows = 24
+
 pub const plain = Style {}
 pub const faint = Style { dim: true }
 pub const strong = Style { bold: true }
@@ -72,6 +76,15 @@ pub fn put_right(edit frame: Frame, edge: Int, row: Int, text: Str, style: Style
 pub fn put_rule(edit frame: Frame, row: Int, title: Str) {
   frame.put(0, row, "─".repeat(frame.columns), faint)
   frame.put(0, row, "{title} ", strong)
+}
+
+// Lists keys and what they do on the frame's last row.
+pub fn put_keys(edit frame: Frame, keys: [(Str, Str)]) {
+  frame.put(0, frame.rows - 1, "", plain)
+  for (key, action) in keys {
+    frame.append(key, strong)
+    frame.append(" {action}  ", faint)
+  }
 }
 
 expect money(749_999) == "749k" and money_range(-1, 20_000) == "-1…20k"

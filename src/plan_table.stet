@@ -68,7 +68,7 @@ fn draw_cell(edit frame: Frame, row: Int, state: App, week: Week, boat: Boat) {
 // In a week that has been played, a closure either happened or didn't.
 fn closure_risk(state: App, week: Week, boat: Boat) -> Int {
   report = state.season.reports.get(week) else return state.outlook.odds_of_closure(week, boat)
-  if report.hauls.any(haul => haul.trip.boat == boat and haul.is_cut_short()) { 100 } else { 0 }
+  if report.haul_of(boat) is some(haul) and haul.is_cut_short() { 100 } else { 0 }
 }
 
 // Shows the allowance running down, week by week, in a middling season.

@@ -40,7 +40,7 @@ test "what the hauls teach narrows the projection of the weeks ahead" {
   var season = Season.new(each(1..=10))
   plan = all_at_home_with(:seine)
   season.revise(plan)
-  season.play_week()
+  _ = season.play_week()
   unlearned = project(plan, 1, season.books, Chart.new()).range_of(books => books.caught(:redfish))
   expect width(season.outlook().range_of(books => books.caught(:redfish))) < width(unlearned)
 }
@@ -48,7 +48,7 @@ test "what the hauls teach narrows the projection of the weeks ahead" {
 test "when the season is over, the projection is the result" (seed: Int, plan: Plan) {
   var season = Season.new(seed)
   season.revise(plan)
-  for _ in 0..week_count { season.play_week() }
+  for _ in 0..week_count { _ = season.play_week() }
   score = season.books.score()
   expect season.outlook().range_of(books => books.score())
     == Range { low: score, middle: score, high: score }
@@ -61,9 +61,9 @@ test "about nine seasons in ten end inside the projected range" {
   for seed in 1..=200 {
     var season = Season.new(seed)
     season.revise(all_at_home_with(net))
-    for _ in 0..weeks_played { season.play_week() }
+    for _ in 0..weeks_played { _ = season.play_week() }
     range = season.outlook().range_of(books => books.score())
-    for _ in weeks_played..week_count { season.play_week() }
+    for _ in weeks_played..week_count { _ = season.play_week() }
     if range.low <= season.books.score() <= range.high { hits += 1 }
   }
 

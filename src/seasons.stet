@@ -29,6 +29,16 @@ pub type Season {
 // A week that has been played.
 pub data Report { hauls: List<Haul>, chart_before: Chart, books_before: Books, books_after: Books }
 
+// Returns none if the plan kept the boat in port.
+pub fn Report.haul_of(self, boat: Boat) -> Haul? {
+  @hauls.first_where(haul => haul.trip.boat == boat)
+}
+
+// Whether the species' allowance ran out during this week.
+pub fn Report.used_up(self, species: Species) -> Bool {
+  @books_after.is_used_up(species) and not @books_before.is_used_up(species)
+}
+
 spec fn Report.weight(self, species: Species) -> Int { @hauls.sum(haul => haul.weight(species)) }
 
 pub table Refusal | message: Str {
@@ -82,7 +92,8 @@ pub fn Season.revise(edit self, plan: Plan) {
   @plan = plan
 }
 
-pub fn Season.play_week(edit self) {
+// Returns the week that was played.
+pub fn Season.play_week(edit self) -> Week {
   claim fails == (old @reports.size == week_count)
   claim if fails { identical(self, old self) }
   claim if succeeds {
@@ -98,4 +109,5 @@ pub fn Season.play_week(edit self) {
   hauls = @books.fish_week(@plan, week, @sea)
   for haul in hauls { @chart.learn(haul) }
   @reports.push(Report { hauls, chart_before, books_before, books_after: @books })
+  week
 }

@@ -3,7 +3,7 @@ import ./plans { Order }
 fn played_out(seed: Int, plan: Plan) -> Season {
   var season = Season.new(seed)
   season.revise(plan)
-  for _ in 0..week_count { season.play_week() }
+  for _ in 0..week_count { _ = season.play_week() }
   season
 }
 
@@ -15,7 +15,7 @@ test "a season has eight weeks" {
 
 test "the weeks ahead can be changed, but not one that has been played" {
   var season = Season.new(1), plan = Plan.habitual()
-  season.play_week()
+  _ = season.play_week()
   plan.set(1, :terna, Order { ground: none, net: :seine })
   season.revise(plan)
   expect season.plan == plan
@@ -43,7 +43,7 @@ test "every haul is in the range that the chart gave for it" (seed: Int, plan: P
 
 test "a week narrows the estimates for the grounds that were fished" {
   var season = Season.new(1)
-  season.play_week()
+  _ = season.play_week()
   for boat in Boat.all {
     expect season.chart.stock(boat.home, :redfish) != stock_bounds(:redfish)
   }

@@ -1,21 +1,20 @@
 // What the screen shows, and what each key does.
 import extra/term_ui as ui
 import extra/tui { Frame, Key }
-import ./allowance_panel
 import ./app { App }
 import ./fishery { Ground, Net }
-import ./ground_panel
-import ./look { caution, faint, money, money_range, plain, strong }
-import ./plan_table
-import ./seasons { living }
-
-const columns = 80
-const rows = 24
+import ./haul_report
+import ./look { columns, rows, strong }
+import ./planner_page
 
 // This runs again after every key, so the state may only change inside a handler.
 pub fn show(edit state: App) {
   ui.canvas((edit screen) => draw_centered(edit screen, state))
-  handle_planning_keys(edit state)
+  match state.page {
+    :planner => handle_planning_keys(edit state)
+    :haul(_) => if is_page_closed() { state.close_page() }
+  }
+
   if ui.is_pressed(:char('q')) { ui.quit() }
 }
 
@@ -38,6 +37,8 @@ fn handle_planning_keys(edit state: App) {
   if ui.is_pressed(:enter) { state.play_week() }
 }
 
+fn is_page_closed() -> Bool { is_either_pressed(:enter, ' ') or ui.is_pressed(:escape) }
+
 fn is_either_pressed(key: Key, letter: Char) -> Bool {
   ui.is_pressed(key) or ui.is_pressed(:char(letter))
 }
@@ -47,26 +48,10 @@ fn draw_centered(edit screen: Frame, state: App) {
     return screen.put(0, 0, "Enlarge to {columns} by {rows}, or press q.", strong)
   }
 
-  var page = Frame.new((columns, rows))
-  draw_planner(edit page, state)
-  screen.put_frame((screen.columns - columns) / 2, (screen.rows - rows) / 2, page)
-}
+  page = match state.page {
+    :planner => planner_page.draw(state, is_roomy: screen.rows >= planner_page.roomy_rows)
+    :haul(week) => haul_report.draw_page(week, state.season.reports[week], state.season.chart)
+  }
 
-fn draw_planner(edit page: Frame, state: App) {
-  page.put(0, 0, "THE FISH YOU DIDN'T WANT", strong)
-  draw_score(edit page, 1, state)
-  plan_table.draw(edit page, 2, state)
-  allowance_panel.draw(edit page, 9, state)
-  ground_panel.draw(edit page, 14, state)
-  if state.refusal is some(refusal) { page.put(0, rows - 2, refusal.message, caution) }
-  page.put(0, rows - 1, "1-6 ground  g s t net  p port  f fill  Enter sail  q quit", faint)
-}
-
-fn draw_score(edit page: Frame, row: Int, state: App) {
-  score = state.outlook.range_of(books => books.score())
-  odds = state.outlook.odds_of(books => books.score() >= living)
-  page.put(0, row, "The poorest boat is heading for ", plain)
-  page.append(money_range(score.low, score.high), strong)
-  page.append(". Odds that all make {money(living)}: ", plain)
-  page.append("{odds}%", look.risk_style(100 - odds))
+  screen.put_frame((screen.columns - page.columns) / 2, (screen.rows - page.rows) / 2, page)
 }

@@ -5,6 +5,9 @@ const down = "\x1b[B"
 const right = "\x1b[C"
 const left = "\x1b[D"
 
+// This plays a week, and closes its report.
+const play = "\r\r"
+
 fn render(edit session: ui.Session, edit state: App) -> Frame {
   session.render((edit provider) => with ui.View = edit provider { show(edit state) })
 }
@@ -67,7 +70,7 @@ test "a screen of any size is drawn, or asks for more room" (width: u8, height: 
 }
 
 test "cells that a closure may cut short are marked, and the redfish is seen to run out" {
-  expect line_after("\r", "Terna").starts_with("Terna Ves g Ves g?Ves g!Ves g!")
+  expect line_after(play, "Terna").starts_with("Terna Ves g Ves g?Ves g!Ves g!")
   expect line_after("", "Redfish").ends_with("gone gone kg left after the week")
 }
 
@@ -78,12 +81,12 @@ test "the projection follows the plan" {
 }
 
 test "Enter plays a week, and moves on to the next" {
-  expect line_after("\r", "Week").starts_with("Week 1 [2] 3")
-  expect orders_after("\r4", "Terna").starts_with("Terna Ves g Mal g Ves g")
+  expect line_after(play, "Week").starts_with("Week 1 [2] 3")
+  expect orders_after("{play}4", "Terna").starts_with("Terna Ves g Mal g Ves g")
 }
 
 test "a week that has been played can't be changed" {
-  keys = "\r{left}" + each("4", "s", "p")
+  keys = "{play}{left}" + each("4", "s", "p")
   expect orders_after(keys, "Terna").starts_with("Terna Ves g Ves g")
   expect frame_after(keys).text().contains("That week has been played")
   expect not frame_after(keys + right).text().contains("That week has been played")
@@ -91,8 +94,8 @@ test "a week that has been played can't be changed" {
 
 test "the allowances fill as the weeks are played, until the redfish is gone" {
   expect line_after("", "Cod").contains("0 of 170 t")
-  expect frame_after("\r").text().contains("4026 of 7000 kg")
-  last_row = frame_after("\r".repeat(5)).text().lines()[13]
+  expect frame_after(play).text().contains("4026 of 7000 kg")
+  last_row = frame_after(play.repeat(5)).text().lines()[13]
   expect last_row.starts_with("Redfish  " + "█".repeat(28)) and last_row.ends_with("gone")
 }
 
@@ -103,10 +106,37 @@ test "the grounds are compared for the selected boat, week and net" {
 }
 
 test "a ground loses its question mark when it has been fished" {
-  expect not line_after("\r", ">2").ends_with("?")
-  expect line_after("\r", "4 Malangen").ends_with("?")
+  expect not line_after(play, ">2").ends_with("?")
+  expect line_after(play, "4 Malangen").ends_with("?")
 }
 
 test "a closed ground says which species closed it" {
-  expect line_after("\r\r\r", "4 Malangen") == "4 Malangen Closed: no redfish allowance is left"
+  expect line_after(play.repeat(3), "4 Malangen")
+    == "4 Malangen Closed: no redfish allowance is left"
+}
+
+test "the report sets each haul beside its forecast" {
+  expect line_after("\r", "Terna") == "Terna Vestfjorden g 3.9 0.4 - 258 84k 6"
+  expect line_after("\r", "6-day") == "6-day forecast 2.2…7.9 0.1…0.5 - 18…438 30…200k"
+  expect line_after("p\r", "Terna") == "Terna stayed in port"
+}
+
+test "the report shows what the haul ruled out" {
+  expect line_after("\r", "Egga").contains("░")
+  expect not line_after("\r", "Malangen").contains("░")
+}
+
+test "the report announces a closure in the week that it happens" {
+  news = "No redfish allowance is left. Every ground is closed."
+  expect line_after("{play}\r", "No ") == news
+  expect not frame_after("{play}{play}\r").text().contains(news)
+  expect line_after("{play}{play}\r", "Terna").ends_with("was closed, so the boat lay in port")
+}
+
+test "keys that are meant for the plan do nothing in the report" {
+  expect orders_after("\r4p ", "Terna") == "Terna" + " Ves g".repeat(8)
+}
+
+test "selecting a played week shows its hauls again" {
+  expect line_after("{play}{left}", "Terna Vestfjorden") == line_after("\r", "Terna")
 }

@@ -1,0 +1,62 @@
+// Draws the main page: the score, the plan, the allowances and the grounds.
+import extra/tui { Frame }
+import ./allowance_panel
+import ./app { App }
+import ./ground_panel { needed_worth }
+import ./haul_report
+import ./look { caution, columns, faint, money, money_range, plain, rows, strong }
+import ./plan_table
+import ./seasons { living }
+
+// With this many rows, there's room for a blank one between the sections.
+pub const roomy_rows = rows + 4
+
+const keys: [(Str, Str)] = [
+  ("1-6", "ground"),
+  ("g s t", "net"),
+  ("p", "port"),
+  ("f", "fill"),
+  ("Enter", "sail"),
+  ("q", "quit"),
+]
+
+pub fn draw(state: App, is_roomy: Bool) -> Frame {
+  gap = if is_roomy { 1 } else { 0 }
+  var page = Frame.new((columns, rows + 4 * gap))
+  page.put(0, 0, "THE FISH YOU DIDN'T WANT", strong)
+  draw_score(edit page, 1, state)
+  plan_table.draw(edit page, 2 + gap, state)
+  allowance_panel.draw(edit page, 9 + 2 * gap, state)
+  if state.season.reports.get(state.week) is some(report) {
+    haul_report.draw_panel(edit page, 14 + 3 * gap, state.week, report)
+  } else {
+    ground_panel.draw(edit page, 14 + 3 * gap, state)
+  }
+
+  draw_advice(edit page, page.rows - 2, state)
+  look.put_keys(edit page, keys)
+  page
+}
+
+fn draw_score(edit page: Frame, row: Int, state: App) {
+  score = state.outlook.range_of(books => books.score())
+  odds = state.outlook.odds_of(books => books.score() >= living)
+  page.put(0, row, "The poorest boat is heading for ", plain)
+  page.append(money_range(score.low, score.high), strong)
+  page.append(". Odds that all make {money(living)}: ", plain)
+  page.append("{odds}%", look.risk_style(100 - odds))
+}
+
+fn draw_advice(edit page: Frame, row: Int, state: App) {
+  if state.refusal is some(refusal) { return page.put(0, row, refusal.message, caution) }
+  if state.season.is_played(state.week) { return }
+
+  risk = state.outlook.odds_of_closure(state.week, state.boat)
+  if risk >= look.notable_risk {
+    warning = "Odds that a closed ground costs this trip a day or more: {risk}%"
+    page.put(0, row, warning, look.risk_style(risk))
+  } else {
+    hint = "Worth is kroner earned per kg of redfish. The fleet must average {needed_worth}."
+    page.put(0, row, hint, faint)
+  }
+}
