@@ -35,6 +35,8 @@ pub fn Books.is_open(self, ground: Ground) -> Bool {
   @closed_by(ground) is none
 }
 
+pub fn Books.is_every_ground_closed(self) -> Bool { not Ground.all.any(ground => @is_open(ground)) }
+
 pub fn Books.poorest_boat(self) -> Boat {
   var poorest = Boat.all[0]
   for boat in Boat.all {

@@ -3,9 +3,9 @@
 import ./fishery { Boat, Ground, Net, Week, boat_count, week_count }
 import ./plans { Order, Plan }
 import ./projections { Outlook }
-import ./seasons { Refusal, Season }
+import ./seasons { AlreadyPlayed, Season }
 
-pub type Page = planner | haul(Week)
+pub type Page = planner | haul(Week) | result
 
 pub type App {
   pub readonly season: Season,
@@ -15,12 +15,12 @@ pub type App {
   // The selected cell of the table.
   pub readonly boat: Boat = :terna,
   pub readonly week: Week = 0,
-  // Why the last key did nothing.
-  pub readonly refusal: Refusal? = none,
+  // Why the last key did nothing. This is usually empty.
+  pub readonly notice: Text = "",
 }
 
-pub fn App.new(seed: Int) -> App {
-  season = Season.new(seed)
+pub fn App.new(season_number: Int) -> App {
+  season = Season.new(season_number)
   App { season, outlook: season.outlook() }
 }
 
@@ -30,7 +30,7 @@ pub fn App.selected_order(self) -> Order { @season.plan.order(@week, @boat) }
 pub fn App.move_by(edit self, weeks: i8, boats: i8) {
   @week = (@week + weeks).clamp(0, week_count - 1)
   @boat = Boat.all[(Int(@boat) + boats).clamp(0, boat_count - 1)]
-  @refusal = none
+  @notice.clear()
 }
 
 // With no ground, the boat stays in port.
@@ -52,25 +52,33 @@ fn App.give_order(edit self, order: Order, until: Week) {
 }
 
 fn App.adopt(edit self, plan: Plan) {
-  @season.revise(plan) catch refusal {
-    @refusal = refusal
+  @season.revise(plan) catch AlreadyPlayed(_) {
+    @notice = "That week has been played. You can only change the weeks ahead."
     return
   }
 
-  @refusal = none
+  @notice.clear()
   @outlook = @season.outlook()
 }
 
-pub fn App.play_week(edit self) {
-  played = @season.play_week() catch refusal {
-    @refusal = refusal
+// Plays the next week, or shows the result again if there isn't one.
+pub fn App.sail(edit self) {
+  @notice.clear()
+  if @season.is_over() {
+    @page = :result
     return
   }
 
-  @refusal = none
+  played = @season.play_week()
+
+  // No ground ever reopens, so there would be nothing to decide in the weeks that remain.
+  if @season.books.is_every_ground_closed() { @season.play_to_end() }
+
   @outlook = @season.outlook()
   @page = :haul(played)
   @week = @season.next_week() else played
 }
 
-pub fn App.close_page(edit self) { @page = :planner }
+pub fn App.close_page(edit self) {
+  @page = if @page is :haul(_) and @season.is_over() { :result } else { :planner }
+}

@@ -1,4 +1,4 @@
-// bycatch
+// bycatch [--season NUMBER]
 //
 // Plays The Fish You Didn't Want on the terminal.
 import cli
@@ -10,7 +10,11 @@ import ./app { App }
 import ./view
 
 // Plan a season for five boats that share their fishing allowances.
-data Options is cli.Cli {}
+data Options {
+  season: Int?,  // play the season with this number, and not a random one
+}
+
+Options is cli.Cli { season as "--season NUMBER" }
 
 // How long the program has to finish after a signal such as SIGTERM.
 const time_to_stop = 5s
@@ -29,10 +33,15 @@ fn run_on_screen(edit app: App) -> ui.Ending {
 }
 
 fn main() -> u8 {
-  _ = cli.read<Options>("bycatch") catch e { return cli.report(e) }
-  var app = App.new(Random.below(1_000_000))
+  options = cli.read<Options>("bycatch") catch e { return cli.report(e) }
+  var app = App.new(options.season else view.random_season_number())
   ending = run_on_screen(edit app) catch e {
     return io.report(1, "bycatch: can't use the terminal: {e}")
+  }
+
+  if app.season.is_over() {
+    score = app.season.books.score().with_commas()
+    Console.print("Season {app.season.number}: the poorest boat earned {score} kr.")
   }
 
   match ending {

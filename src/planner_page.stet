@@ -24,6 +24,7 @@ pub fn draw(state: App, is_roomy: Bool) -> Frame {
   gap = if is_roomy { 1 } else { 0 }
   var page = Frame.new((columns, rows + 4 * gap))
   page.put(0, 0, "THE FISH YOU DIDN'T WANT", strong)
+  look.put_right(edit page, columns, 0, "Season {state.season.number}", faint)
   draw_score(edit page, 1, state)
   plan_table.draw(edit page, 2 + gap, state)
   allowance_panel.draw(edit page, 9 + 2 * gap, state)
@@ -39,6 +40,10 @@ pub fn draw(state: App, is_roomy: Bool) -> Frame {
 }
 
 fn draw_score(edit page: Frame, row: Int, state: App) {
+  if state.season.is_over() {
+    return page.put(0, row, "The poorest boat earned {money(state.season.books.score())}.", plain)
+  }
+
   score = state.outlook.range_of(books => books.score())
   odds = state.outlook.odds_of(books => books.score() >= living)
   page.put(0, row, "The poorest boat is heading for ", plain)
@@ -48,7 +53,11 @@ fn draw_score(edit page: Frame, row: Int, state: App) {
 }
 
 fn draw_advice(edit page: Frame, row: Int, state: App) {
-  if state.refusal is some(refusal) { return page.put(0, row, refusal.message, caution) }
+  if not state.notice.is_empty() { return page.put(0, row, state.notice, caution) }
+  if state.season.is_over() {
+    return page.put(0, row, "The season is over. Enter shows the result.", plain)
+  }
+
   if state.season.is_played(state.week) { return }
 
   risk = state.outlook.odds_of_closure(state.week, state.boat)

@@ -48,7 +48,7 @@ test "what the hauls teach narrows the projection of the weeks ahead" {
 test "when the season is over, the projection is the result" (seed: Int, plan: Plan) {
   var season = Season.new(seed)
   season.revise(plan)
-  for _ in 0..week_count { _ = season.play_week() }
+  season.play_to_end()
   score = season.books.score()
   expect season.outlook().range_of(books => books.score())
     == Range { low: score, middle: score, high: score }
@@ -63,7 +63,7 @@ test "about nine seasons in ten end inside the projected range" {
     season.revise(all_at_home_with(net))
     for _ in 0..weeks_played { _ = season.play_week() }
     range = season.outlook().range_of(books => books.score())
-    for _ in weeks_played..week_count { _ = season.play_week() }
+    season.play_to_end()
     if range.low <= season.books.score() <= range.high { hits += 1 }
   }
 

@@ -11,7 +11,9 @@ import ./seas { Sea, stock_bounds }
 // What a boat has to earn in a season for its crew to live on.
 pub const living = 750_000
 
+// The number decides the sea, so a season can be played again.
 pub type Season {
+  pub readonly number: Int,
   sea: Sea,
   pub readonly plan: Plan,
   pub readonly books: Books,
@@ -41,19 +43,18 @@ pub fn Report.used_up(self, species: Species) -> Bool {
 
 spec fn Report.weight(self, species: Species) -> Int { @hauls.sum(haul => haul.weight(species)) }
 
-pub table Refusal | message: Str {
-  already_played  | "That week has been played. You can only change the weeks ahead."
-  season_over     | "The season is over."
-}
+pub data AlreadyPlayed { week: Week }
 
-pub fn Season.new(seed: Int) -> Season {
-  var rng = random.new(seed)
+pub fn Season.new(number: Int) -> Season {
+  var rng = random.new(number)
   sea = Sea.draw(edit rng, (_, species) => stock_bounds(species))
-  Season { sea, plan: Plan.habitual(), books: Books.new(), chart: Chart.new(), reports: [] }
+  Season { number, sea, plan: Plan.habitual(), books: Books.new(), chart: Chart.new(), reports: [] }
 }
 
 // Returns none when the season is over.
 pub fn Season.next_week(self) -> Week? { Week.of(@reports.size) }
+
+pub fn Season.is_over(self) -> Bool { @next_week() is none }
 
 pub fn Season.is_played(self, week: Week) -> Bool { week < @reports.size }
 
@@ -65,7 +66,7 @@ pub fn Season.is_won(self) -> Bool {
   claim result
     == (@reports.size == week_count and every boat: Boat { @books.earned(boat) >= living })
 
-  @next_week() is none and @books.score() >= living
+  @is_over() and @books.score() >= living
 }
 
 pub fn Season.outlook(self) -> Outlook { project(@plan, @reports.size, @books, @chart) }
@@ -86,7 +87,7 @@ pub fn Season.revise(edit self, plan: Plan) {
   claim identical(self, if succeeds { Season { ..old self, plan } } else { old self })
 
   for week in 0..@reports.size {
-    if plan.weeks[week] != @plan.weeks[week] { fail Refusal.already_played }
+    if plan.weeks[week] != @plan.weeks[week] { fail AlreadyPlayed { week } }
   }
 
   @plan = plan
@@ -94,20 +95,22 @@ pub fn Season.revise(edit self, plan: Plan) {
 
 // Returns the week that was played.
 pub fn Season.play_week(edit self) -> Week {
-  claim fails == (old @reports.size == week_count)
-  claim if fails { identical(self, old self) }
-  claim if succeeds {
-    @reports.size == old @reports.size + 1 and @reports[..old @reports.size] == old @reports
-  }
+  require not @is_over()
 
+  claim result == old @reports.size
+  claim @reports.size == result + 1 and @reports[..result] == old @reports
   claim @plan == old @plan and @sea == old @sea
   claim @chart.is_within(old @chart)
 
-  week = @next_week() else fail Refusal.season_over
+  week = @reports.size
   books_before = @books
   chart_before = @chart
   hauls = @books.fish_week(@plan, week, @sea)
   for haul in hauls { @chart.learn(haul) }
   @reports.push(Report { hauls, chart_before, books_before, books_after: @books })
   week
+}
+
+pub fn Season.play_to_end(edit self) {
+  while not @is_over() { _ = @play_week() }
 }

@@ -3,14 +3,13 @@ import ./plans { Order }
 fn played_out(seed: Int, plan: Plan) -> Season {
   var season = Season.new(seed)
   season.revise(plan)
-  for _ in 0..week_count { _ = season.play_week() }
+  season.play_to_end()
   season
 }
 
 test "a season has eight weeks" {
-  var season = played_out(1, Plan.habitual())
-  expect season.next_week() is none
-  expect season.play_week() fails :season_over
+  season = played_out(1, Plan.habitual())
+  expect season.next_week() is none and season.reports.size == 8
 }
 
 test "the weeks ahead can be changed, but not one that has been played" {
@@ -21,7 +20,7 @@ test "the weeks ahead can be changed, but not one that has been played" {
   expect season.plan == plan
 
   plan.set(0, :terna, Order { ground: none, net: :seine })
-  expect season.revise(plan) fails :already_played
+  expect season.revise(plan) fails AlreadyPlayed { week: 0 }
 }
 
 test "fishing from habit uses up the redfish, and keeps the whole fleet in port" {

@@ -6,6 +6,7 @@ import ./fishery { Ground, Net }
 import ./haul_report
 import ./look { columns, rows, strong }
 import ./planner_page
+import ./result_page
 
 // This runs again after every key, so the state may only change inside a handler.
 pub fn show(edit state: App) {
@@ -13,10 +14,17 @@ pub fn show(edit state: App) {
   match state.page {
     :planner => handle_planning_keys(edit state)
     :haul(_) => if is_page_closed() { state.close_page() }
+    :result => {
+      if ui.is_pressed(:escape) { state.close_page() }
+      if ui.is_pressed(:char('n')) { state = App.new(random_season_number()) }
+    }
   }
 
   if ui.is_pressed(:char('q')) { ui.quit() }
 }
+
+// The numbers are kept short, so that one is easy to pass on.
+pub fn random_season_number() -> Int { 1 + Random.below(99_999) }
 
 fn handle_planning_keys(edit state: App) {
   if is_either_pressed(:left, 'h') { state.move_by(-1, 0) }
@@ -34,7 +42,7 @@ fn handle_planning_keys(edit state: App) {
 
   if ui.is_pressed(:char('p')) { state.choose_ground(none) }
   if ui.is_pressed(:char('f')) { state.fill_row() }
-  if ui.is_pressed(:enter) { state.play_week() }
+  if ui.is_pressed(:enter) { state.sail() }
 }
 
 fn is_page_closed() -> Bool { is_either_pressed(:enter, ' ') or ui.is_pressed(:escape) }
@@ -51,6 +59,7 @@ fn draw_centered(edit screen: Frame, state: App) {
   page = match state.page {
     :planner => planner_page.draw(state, is_roomy: screen.rows >= planner_page.roomy_rows)
     :haul(week) => haul_report.draw_page(week, state.season.reports[week], state.season.chart)
+    :result => result_page.draw(state.season)
   }
 
   screen.put_frame((screen.columns - page.columns) / 2, (screen.rows - page.rows) / 2, page)

@@ -3,18 +3,28 @@
 const up = "\x1b[A"
 const down = "\x1b[B"
 const right = "\x1b[C"
+const escape = "\x1b"
 const left = "\x1b[D"
 
 // This plays a week, and closes its report.
 const play = "\r\r"
 
+// In season 1, this leaves the redfish for the last weeks.
+const seine_everywhere = "sfjsfjsfjsfjsfkkkk"
+
+// In season 1, this uses up the haddock in week 7, with redfish to spare.
+const chase_haddock = "5sfj4sfj5sfj3sfj6sfkkkk"
+
 fn render(edit session: ui.Session, edit state: App) -> Frame {
   session.render((edit provider) => with ui.View = edit provider { show(edit state) })
 }
 
-fn frame_after(keys: Str, size: (Int, Int) = (80, 24)) -> Frame {
+fn frame_after(keys: Str, size: (Int, Int) = (80, 24)) -> Frame { frame_after_each([keys], size) }
+
+// Esc has to end its group, or it would be read with the next key as Alt.
+fn frame_after_each(groups: [Str], size: (Int, Int) = (80, 24)) -> Frame {
   var state = App.new(1), session = ui.Session.new(size)
-  session.send_keys(keys)
+  for keys in groups { session.send_keys(keys) }
   render(edit session, edit state)
 }
 
@@ -95,7 +105,7 @@ test "a week that has been played can't be changed" {
 test "the allowances fill as the weeks are played, until the redfish is gone" {
   expect line_after("", "Cod").contains("0 of 170 t")
   expect frame_after(play).text().contains("4026 of 7000 kg")
-  last_row = frame_after(play.repeat(5)).text().lines()[13]
+  last_row = frame_after(play.repeat(2) + escape).text().lines()[13]
   expect last_row.starts_with("Redfish  " + "█".repeat(28)) and last_row.ends_with("gone")
 }
 
@@ -111,8 +121,9 @@ test "a ground loses its question mark when it has been fished" {
 }
 
 test "a closed ground says which species closed it" {
-  expect line_after(play.repeat(3), "4 Malangen")
-    == "4 Malangen Closed: no redfish allowance is left"
+  keys = chase_haddock + play.repeat(7)
+  expect line_after(keys, "4 Malangen") == "4 Malangen Closed: no haddock allowance is left"
+  expect not line_after(keys, "1 Røstbanken").contains("Closed")
 }
 
 test "the report sets each haul beside its forecast" {
@@ -127,10 +138,13 @@ test "the report shows what the haul ruled out" {
 }
 
 test "the report announces a closure in the week that it happens" {
-  news = "No redfish allowance is left. Every ground is closed."
-  expect line_after("{play}\r", "No ") == news
-  expect not frame_after("{play}{play}\r").text().contains(news)
-  expect line_after("{play}{play}\r", "Terna").ends_with("was closed, so the boat lay in port")
+  expect line_after("{play}\r", "No ") == "No redfish allowance is left. Every ground is closed."
+
+  news = "No haddock allowance is left. 5 of the grounds are closed."
+  week_7 = chase_haddock + play.repeat(6) + "\r"
+  expect line_after(week_7, "No ") == news
+  expect not frame_after(week_7 + play).text().contains(news)
+  expect line_after(week_7 + play, "Terna").ends_with("was closed, so the boat lay in port")
 }
 
 test "keys that are meant for the plan do nothing in the report" {
@@ -139,4 +153,24 @@ test "keys that are meant for the plan do nothing in the report" {
 
 test "selecting a played week shows its hauls again" {
   expect line_after("{play}{left}", "Terna Vestfjorden") == line_after("\r", "Terna")
+}
+
+test "when every ground is closed, the season ends without playing the empty weeks" {
+  keys = play.repeat(2)
+  expect line_after(keys, "4 of") == "4 of the 5 crews didn't make a living."
+  expect line_after(keys, "Redfish") == "Redfish Nothing. It ran out in week 2."
+  expect line_after(keys, "Cod").contains("which would have sold for")
+}
+
+test "after the last week, the result names the poorest boat" {
+  keys = seine_everywhere + play.repeat(8)
+  expect line_after(keys, "Your score") == "Your score is 678,724 kr, which is what Krykkja earned."
+}
+
+test "from the result, the player can look at the table and come back, or start again" {
+  keys = play.repeat(2)
+  expect line_after(keys + escape, "The season is over")
+    == "The season is over. Enter shows the result."
+  expect frame_after_each([keys, escape, "\r"]).text() == frame_after(keys).text()
+  expect line_after("{keys}n", "Week").starts_with("Week [1]")
 }
