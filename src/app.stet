@@ -12,9 +12,12 @@ pub type App {
   // This is the season's outlook, kept so that it isn't worked out again for every frame.
   pub readonly outlook: Outlook,
   pub readonly page: Page = :planner,
+  pub readonly is_asking_to_quit: Bool = false,
   // The selected cell of the table.
   pub readonly boat: Boat = :terna,
   pub readonly week: Week = 0,
+  // The plans that `undo` goes back through, since the last week was played.
+  earlier_plans: List<Plan> = [],
   // Why the last key did nothing. This is usually empty.
   pub readonly notice: Text = "",
 }
@@ -48,16 +51,27 @@ pub fn App.fill_row(edit self) { @give_order(@selected_order(), until: week_coun
 fn App.give_order(edit self, order: Order, until: Week) {
   var plan = copy @season.plan
   for week in @week..=until { plan.set(week, @boat, order) }
-  @adopt(plan)
-}
+  @notice.clear()
 
-fn App.adopt(edit self, plan: Plan) {
-  @season.revise(plan) catch AlreadyPlayed(_) {
+  before = @season.plan
+  @adopt(plan) catch AlreadyPlayed(_) {
     @notice = "That week has been played. You can only change the weeks ahead."
     return
   }
 
+  if plan != before { @earlier_plans.push(before) }
+}
+
+pub fn App.undo(edit self) {
   @notice.clear()
+  plan = @earlier_plans.pop() else return @notice.add("There's no change of plan to undo.")
+  @adopt(plan) catch _ {
+    panic("the earlier plans are dropped whenever a week is played")
+  }
+}
+
+fn App.adopt(edit self, plan: Plan) {
+  @season.revise(plan)
   @outlook = @season.outlook()
 }
 
@@ -70,6 +84,7 @@ pub fn App.sail(edit self) {
   }
 
   played = @season.play_week()
+  @earlier_plans.clear()
 
   // No ground ever reopens, so there would be nothing to decide in the weeks that remain.
   if @season.books.is_every_ground_closed() { @season.play_to_end() }
@@ -82,3 +97,12 @@ pub fn App.sail(edit self) {
 pub fn App.close_page(edit self) {
   @page = if @page is :haul(_) and @season.is_over() { :result } else { :planner }
 }
+
+// A season isn't saved, so leaving in the middle of one loses it.
+pub fn App.has_season_to_lose(self) -> Bool {
+  not @season.is_over() and (@season.is_played(0) or @season.plan != Plan.habitual())
+}
+
+pub fn App.ask_to_quit(edit self) { @is_asking_to_quit = true }
+
+pub fn App.keep_playing(edit self) { @is_asking_to_quit = false }

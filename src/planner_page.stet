@@ -16,6 +16,7 @@ const keys: [(Str, Str)] = [
   ("g s t", "net"),
   ("p", "port"),
   ("f", "fill"),
+  ("u", "undo"),
   ("Enter", "sail"),
   ("q", "quit"),
 ]

@@ -20,7 +20,23 @@ pub fn show(edit state: App) {
     }
   }
 
-  if ui.is_pressed(:char('q')) { ui.quit() }
+  if ui.is_pressed(:char('q')) {
+    if state.has_season_to_lose() { state.ask_to_quit() } else { ui.quit() }
+  }
+
+  if state.is_asking_to_quit { quit_dialog(edit state) }
+}
+
+fn quit_dialog(edit state: App) {
+  ui.dialog("quit", "Give up this season?", () => {
+    ui.text("It won't be saved.")
+    if ui.is_pressed(:char('y'), help: "quit") { ui.quit() }
+    if ui.is_pressed(:char('n'), help: "keep playing") or ui.is_pressed(:escape) {
+      state.keep_playing()
+    }
+
+    ui.key_help()
+  })
 }
 
 // The numbers are kept short, so that one is easy to pass on.
@@ -42,6 +58,7 @@ fn handle_planning_keys(edit state: App) {
 
   if ui.is_pressed(:char('p')) { state.choose_ground(none) }
   if ui.is_pressed(:char('f')) { state.fill_row() }
+  if ui.is_pressed(:char('u')) { state.undo() }
   if ui.is_pressed(:enter) { state.sail() }
 }
 

@@ -174,3 +174,50 @@ test "from the result, the player can look at the table and come back, or start 
   expect frame_after_each([keys, escape, "\r"]).text() == frame_after(keys).text()
   expect line_after("{keys}n", "Week").starts_with("Week [1]")
 }
+
+test "u takes back one change at a time, and the projection with it" {
+  expect frame_after("4tfuuu").text() == frame_after("").text()
+  expect frame_after("4tfu").text() == frame_after("4t").text()
+  expect frame_after("444u").text() == frame_after("").text()
+}
+
+test "u doesn't reach back past a week that has been played" {
+  keys = "4{play}u"
+  expect orders_after(keys, "Terna").starts_with("Terna Mal g Ves g")
+  expect frame_after(keys).text().contains("There's no change of plan to undo.")
+}
+
+fn quits(keys: Str) -> Bool {
+  var state = App.new(1), session = ui.Session.new((80, 24))
+  session.send_keys(keys)
+  _ = render(edit session, edit state)
+  session.has_quit()
+}
+
+test "q asks first if there's a season to lose" {
+  expect quits("q") and quits("{play}{play}q")
+  expect not quits("4q") and not quits("\rq") and not quits("4qny")
+  expect quits("4qy")
+  expect frame_after("4q\r5n").text() == frame_after("4").text()
+}
+
+test "no keys change a played week, or leave the projection stale" (
+  number: Int,
+  choices: List<u8>,
+) {
+  var state = App.new(number), session = ui.Session.new((80, 24))
+  _ = render(edit session, edit state)
+  for choice in choices {
+    before = state.season
+    events = session.active_events()
+    session.send_event(events[choice % events.size])
+    _ = render(edit session, edit state)
+    if session.has_quit() { return }
+
+    expect state.outlook == state.season.outlook()
+    if before.is_over() and state.season.reports.is_empty() { continue }  // A new season began.
+    played = before.reports.size
+    expect state.season.reports[..played] == before.reports
+    expect state.season.plan.weeks[..played] == before.plan.weeks[..played]
+  }
+}
