@@ -5,7 +5,7 @@ import ./plans { Order, Plan }
 import ./projections { Outlook }
 import ./seasons { AlreadyPlayed, Season }
 
-pub type Page = planner | haul(Week) | result
+pub type Page = planner | haul(Week) | result | help
 
 pub type App {
   pub readonly season: Season,
@@ -93,6 +93,8 @@ pub fn App.sail(edit self) {
   @page = :haul(played)
   @week = @season.next_week() else played
 }
+
+pub fn App.open_help(edit self) { @page = :help }
 
 pub fn App.close_page(edit self) {
   @page = if @page is :haul(_) and @season.is_over() { :result } else { :planner }

@@ -35,6 +35,7 @@ fn run_on_screen(edit app: App) -> ui.Ending {
 fn main() -> u8 {
   options = cli.read<Options>("bycatch") catch e { return cli.report(e) }
   var app = App.new(options.season else view.random_season_number())
+  app.open_help()
   ending = run_on_screen(edit app) catch e {
     return io.report(1, "bycatch: can't use the terminal: {e}")
   }

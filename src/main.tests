@@ -13,7 +13,7 @@ with Env = FakeEnv.new(),
 test "q quits, and the terminal is put back" {
   // If the q were lost, the program would rightly keep running.
   run_as_written()
-  Stdin.after(1s, "4")
+  Stdin.after(1s, "\r4")
   Stdin.after(2s, "qy")
   expect main() == 0 and Terminal.mode is :normal
   expect Stdout.out.contains("Mal g")
@@ -40,7 +40,7 @@ test "it says so if there's no terminal" {
 test "--season chooses the sea, and a finished season's score is left on the terminal" {
   run_as_written()
   Env.arguments = ["--season", "1"]
-  Stdin.after(1s, "\r\r\r\rq")
+  Stdin.after(1s, "\r\r\r\r\rq")
   expect main() == 0
   expect Stdout.out.ends_with("Season 1: the poorest boat earned 140,020 kr.\n")
 }

@@ -18,6 +18,7 @@ const keys: [(Str, Str)] = [
   ("f", "fill"),
   ("u", "undo"),
   ("Enter", "sail"),
+  ("?", "help"),
   ("q", "quit"),
 ]
 

@@ -4,6 +4,7 @@ import extra/tui { Frame, Key }
 import ./app { App }
 import ./fishery { Ground, Net }
 import ./haul_report
+import ./help_page
 import ./look { columns, rows, strong }
 import ./planner_page
 import ./result_page
@@ -13,7 +14,7 @@ pub fn show(edit state: App) {
   ui.canvas((edit screen) => draw_centered(edit screen, state))
   match state.page {
     :planner => handle_planning_keys(edit state)
-    :haul(_) => if is_page_closed() { state.close_page() }
+    :haul(_) | :help => if is_page_closed() { state.close_page() }
     :result => {
       if ui.is_pressed(:escape) { state.close_page() }
       if ui.is_pressed(:char('n')) { state = App.new(random_season_number()) }
@@ -59,6 +60,7 @@ fn handle_planning_keys(edit state: App) {
   if ui.is_pressed(:char('p')) { state.choose_ground(none) }
   if ui.is_pressed(:char('f')) { state.fill_row() }
   if ui.is_pressed(:char('u')) { state.undo() }
+  if ui.is_pressed(:char('?')) { state.open_help() }
   if ui.is_pressed(:enter) { state.sail() }
 }
 
@@ -76,6 +78,7 @@ fn draw_centered(edit screen: Frame, state: App) {
   page = match state.page {
     :planner => planner_page.draw(state, is_roomy: screen.rows >= planner_page.roomy_rows)
     :haul(week) => haul_report.draw_page(week, state.season.reports[week], state.season.chart)
+    :help => help_page.draw()
     :result => result_page.draw(state.season)
   }
 

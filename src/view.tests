@@ -221,3 +221,8 @@ test "no keys change a played week, or leave the projection stale" (
     expect state.season.plan.weeks[..played] == before.plan.weeks[..played]
   }
 }
+
+test "? shows the help, and Enter goes back without playing a week" {
+  expect frame_after("4?").text().contains("Five boats share their catch allowances for 8 weeks.")
+  expect frame_after("4?\r").text() == frame_after("4").text()
+}
