@@ -11,7 +11,23 @@ import ./result_page
 
 // This runs again after every key, so the state may only change inside a handler.
 pub fn show(edit state: App) {
-  ui.canvas((edit screen) => draw_centered(edit screen, state))
+  ui.with_size((width, height) => {
+    if width < columns or height < rows {
+      ui.text("Enlarge to {columns} by {rows}, or press q.", style: strong)
+    } else {
+      ui.canvas((edit screen) => draw_centered(edit screen, state))
+      handle_page_keys(edit state)
+    }
+  })
+
+  if ui.is_pressed(:char('q')) {
+    if state.has_season_to_lose() { state.ask_to_quit() } else { ui.quit() }
+  }
+
+  if state.is_asking_to_quit { quit_dialog(edit state) }
+}
+
+fn handle_page_keys(edit state: App) {
   match state.page {
     :planner => handle_planning_keys(edit state)
     :haul(_) | :help => if is_page_closed() { state.close_page() }
@@ -20,12 +36,6 @@ pub fn show(edit state: App) {
       if ui.is_pressed(:char('n')) { state = App.new(random_season_number()) }
     }
   }
-
-  if ui.is_pressed(:char('q')) {
-    if state.has_season_to_lose() { state.ask_to_quit() } else { ui.quit() }
-  }
-
-  if state.is_asking_to_quit { quit_dialog(edit state) }
 }
 
 fn quit_dialog(edit state: App) {
@@ -71,10 +81,6 @@ fn is_either_pressed(key: Key, letter: Char) -> Bool {
 }
 
 fn draw_centered(edit screen: Frame, state: App) {
-  if screen.columns < columns or screen.rows < rows {
-    return screen.put(0, 0, "Enlarge to {columns} by {rows}, or press q.", strong)
-  }
-
   page = match state.page {
     :planner => planner_page.draw(state, is_roomy: screen.rows >= planner_page.roomy_rows)
     :haul(week) => haul_report.draw_page(week, state.season.reports[week], state.season.chart)

@@ -226,3 +226,11 @@ test "? shows the help, and Enter goes back without playing a week" {
   expect frame_after("4?").text().contains("Five boats share their catch allowances for 8 weeks.")
   expect frame_after("4?\r").text() == frame_after("4").text()
 }
+
+test "keys don't play a game that the terminal is too small to show" {
+  var state = App.new(1), session = ui.Session.new((79, 24))
+  session.send_keys("4\r")
+  _ = render(edit session, edit state)
+  session.resize((80, 24))
+  expect render(edit session, edit state).text() == frame_after("").text()
+}
