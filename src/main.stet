@@ -1,4 +1,4 @@
-// bycatch [--season NUMBER]
+// bycatch [SEASON]
 //
 // Plays The Fish You Didn't Want on the terminal.
 import cli
@@ -14,7 +14,7 @@ data Options {
   season: Int?,  // play the season with this number, and not a random one
 }
 
-Options is cli.Cli { season as "--season NUMBER" }
+Options is cli.Cli { season as "SEASON" }
 
 // How long the program has to finish after a signal such as SIGTERM.
 const time_to_stop = 5s

@@ -37,15 +37,15 @@ test "it says so if there's no terminal" {
   expect main() == 1 and Log.lines.any(line => line.contains("can't use the terminal"))
 }
 
-test "--season chooses the sea, and a finished season's score is left on the terminal" {
+test "a number chooses the sea, and a finished season's score is left on the terminal" {
   run_as_written()
-  Env.arguments = ["--season", "1"]
+  Env.arguments = ["1"]
   Stdin.after(1s, "\r\r\r\r\rq")
   expect main() == 0
   expect Stdout.out.ends_with("Season 1: the poorest boat earned 140,020 kr.\n")
 }
 
 test "a season that isn't a number is refused" {
-  Env.arguments = ["--season", "winter"]
+  Env.arguments = ["winter"]
   expect main() == 2
 }

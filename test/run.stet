@@ -1,6 +1,4 @@
-// Types into the built program, PROGRAM, on a terminal of its own, and checks what it draws.
-//
-// Keep this to starting, a key or two and quitting. Test whole screens with a ui.Session.
+// Plays a whole season in the built program, PROGRAM, on a terminal of its own.
 import exec
 import net
 import settings
@@ -25,16 +23,25 @@ fn main() {
     input_permit: exec.any_input(),
   }
 
-  // To pass arguments, write "{program} ARG" in place of `program`.
-  :started(child) = exec.start(program, options) else panic("it didn't start")
+  :started(child) = exec.start("{program} 1", options) else panic("it didn't start")
   terminal = Exec.stream(child, :input) else panic("it has no terminal")
   var screen = tui.Pane.new(80, 24, 0)
   wait_for(terminal, edit screen, "Five boats share")
   terminal.add("\r".bytes)
   wait_for(terminal, edit screen, "Ves g")
-  terminal.add("4".bytes)
-  wait_for(terminal, edit screen, "Mal g")
-  terminal.add("qy".bytes)
+
+  // Every boat fishes its home ground with a seine.
+  terminal.add("sfjsfjsfjsfjsf".bytes)
+  wait_for(terminal, edit screen, "Havørn   Nor s Nor s")
+  for week in 1..=8 {
+    terminal.add("\r".bytes)
+    wait_for(terminal, edit screen, "The haul of week {week}")
+    terminal.add("\r".bytes)
+  }
+
+  wait_for(terminal, edit screen, "Your score is 678,724 kr")
+  terminal.add("q".bytes)
+  wait_for(terminal, edit screen, "Season 1: the poorest boat earned 678,724 kr.")
 
   // Read to the end, since it can't end while the terminal's buffer is full.
   while tasks.limit_waits(10s, () => terminal.next()) is not none {}
