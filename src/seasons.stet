@@ -7,6 +7,7 @@ import ./hauls { Haul }
 import ./plans { Plan }
 import ./projections { Outlook, project }
 import ./seas { Sea, stock_bounds }
+import ./trips
 
 // What a boat has to earn in a season for its crew to live on.
 pub const living = 750_000
@@ -100,6 +101,10 @@ pub fn Season.play_week(edit self) -> Week {
   claim result == old @reports.size
   claim @reports.size == result + 1 and @reports[..result] == old @reports
   claim @plan == old @plan and @sea == old @sea
+  claim every haul in @reports[result].hauls {
+    haul.is_from(@sea) and trips.planned(@plan, result, haul.trip.boat) == haul.trip
+  }
+
   claim @chart.is_within(old @chart)
 
   week = @reports.size

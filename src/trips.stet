@@ -27,6 +27,11 @@ pub fn considered(plan: Plan, week: Week, boat: Boat, ground: Ground) -> Trip {
 
 // Returns none if the boat is to stay in port.
 pub fn planned(plan: Plan, week: Week, boat: Boat) -> Trip? {
+  claim result?.ground == plan.weeks[week][Int(boat)].ground
+  claim if result is some(trip) {
+    trip.week == week and trip.boat == boat and trip.net == plan.weeks[week][Int(boat)].net
+  }
+
   considered(plan, week, boat, try plan.order(week, boat).ground)
 }
 
