@@ -1,6 +1,5 @@
 // What the fleet has learned about the stocks. For each species on each ground, it keeps the lowest
 // and highest stock that could have given all the hauls so far.
-import arrays
 import ./fishery { Ground, Percent, Species, ground_count, species_count }
 import ./hauls { Haul, days_per_week }
 import ./seas { Bounds, Sea, luck_bounds, stock_bounds }
@@ -14,7 +13,9 @@ pub fn Chart.new() -> Chart {
     every species: Species { result.stock(ground, species) == stock_bounds(species) }
   }
 
-  Chart { stocks: [arrays.map(Species.all, species => stock_bounds(species)); ground_count] }
+  var unknown = [Bounds { low: 0, high: 0 }; species_count]
+  for species in Species.all { unknown[Int(species)] = stock_bounds(species) }
+  Chart { stocks: [unknown; ground_count] }
 }
 
 pub fn Chart.stock(self, ground: Ground, species: Species) -> Bounds {

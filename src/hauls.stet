@@ -1,5 +1,4 @@
 // What a trip really brought up.
-import arrays
 import ./fishery { Species, species_count }
 import ./seas { Sea }
 import ./trips { Trip }
@@ -23,7 +22,8 @@ pub type Haul {
 pub fn Haul.new(trip: Trip, sea: Sea) -> Haul {
   claim result.trip == trip and result.days == 0 and result.is_from(sea)
 
-  daily_catches = arrays.map(Species.all, species => sea.daily_catch(trip, species))
+  var daily_catches: [Size; species_count] = [0; species_count]
+  for species in Species.all { daily_catches[Int(species)] = sea.daily_catch(trip, species) }
   Haul { trip, daily_catches, days: 0 }
 }
 

@@ -1,5 +1,4 @@
 // The table of boats by week, which the player fills in.
-import arrays
 import ./fishery { Boat, Ground, Net, Week, boat_count, week_count }
 
 // A boat with no ground stays in port. It keeps its net, so that one key sends it out again.
@@ -12,7 +11,11 @@ pub data Plan { weeks: [Orders; week_count] }
 
 // Every boat fishes its home ground with its usual net, all season.
 pub fn Plan.habitual() -> Plan {
-  orders = arrays.map(Boat.all, boat => Order { ground: boat.home, net: boat.usual_net })
+  var orders = [Order { ground: none, net: :gillnet }; boat_count]
+  for boat in Boat.all {
+    orders[Int(boat)] = Order { ground: boat.home, net: boat.usual_net }
+  }
+
   Plan { weeks: [orders; week_count] }
 }
 
