@@ -3,7 +3,7 @@
 import ./fishery { Boat, Ground, Net, Week, boat_count, week_count }
 import ./plans { Order, Plan }
 import ./projections { Outlook }
-import ./seasons { AlreadyPlayed, Season }
+import ./seasons { AlreadyPlayed, Season, SeasonNumber }
 
 pub type Page = planner | haul(Week) | result | help
 
@@ -22,7 +22,7 @@ pub type App {
   pub readonly notice: Text = "",
 }
 
-pub fn App.new(season_number: Int) -> App {
+pub fn App.new(season_number: SeasonNumber) -> App {
   season = Season.new(season_number)
   App { season, outlook: season.outlook() }
 }

@@ -7,11 +7,12 @@ import screen_io { ScreenIo }
 import terminal
 import extra/term_ui as ui
 import ./app { App }
+import ./seasons { SeasonNumber }
 import ./view
 
 // Plan a season for five boats that share their fishing allowances.
 data Options {
-  season: Int?,  // play the season with this number, and not a random one
+  season: SeasonNumber?,  // play the season with this number, and not a random one
 }
 
 Options is cli.Cli { season as "SEASON" }

@@ -45,7 +45,7 @@ test "a number chooses the sea, and a finished season's score is left on the ter
   expect Stdout.out.ends_with("Season 1: the poorest boat earned 140,020 kr.\n")
 }
 
-test "a season that isn't a number is refused" {
-  Env.arguments = ["winter"]
+test "a season that isn't a number from 1 up is refused" {
+  Env.arguments = [each("winter", "0", "-3")]
   expect main() == 2
 }

@@ -1,6 +1,6 @@
 import ./fishery { Net }
 import ./plans { Order }
-import ./seasons { Season }
+import ./seasons { Season, SeasonNumber }
 
 fn all_at_home_with(net: Net) -> Plan {
   var plan = Plan.habitual()
@@ -17,8 +17,8 @@ test "a range leaves out the four lowest and the four highest outcomes" {
   expect likely_range(List.filled_by(100, i => 100 - i)) == Range { low: 5, middle: 51, high: 96 }
 }
 
-test "every season starts with the same projection, whatever its sea" (seed: Int) {
-  expect Season.new(seed).outlook() == Season.new(0).outlook()
+test "every season starts with the same projection, whatever its sea" (seed: SeasonNumber) {
+  expect Season.new(seed).outlook() == Season.new(1).outlook()
 }
 
 test "the projection warns that habit will close the grounds" {
@@ -45,7 +45,7 @@ test "what the hauls teach narrows the projection of the weeks ahead" {
   expect width(season.outlook().range_of(books => books.caught(:redfish))) < width(unlearned)
 }
 
-test "when the season is over, the projection is the result" (seed: Int, plan: Plan) {
+test "when the season is over, the projection is the result" (seed: SeasonNumber, plan: Plan) {
   var season = Season.new(seed)
   season.revise(plan)
   season.play_to_end()

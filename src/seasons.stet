@@ -12,9 +12,12 @@ import ./trips
 // What a boat has to earn in a season for its crew to live on.
 pub const living = 750_000
 
-// The number decides the sea, so a season can be played again.
+// A season's number seeds its sea, so it can be played again. Projections are seeded with 0, so a
+// season with that number would have its real sea among the imagined ones.
+pub type SeasonNumber = Int where it >= 1, "must be 1 or more"
+
 pub type Season {
-  pub readonly number: Int,
+  pub readonly number: SeasonNumber,
   sea: Sea,
   pub readonly plan: Plan,
   pub readonly books: Books,
@@ -46,7 +49,7 @@ spec fn Report.weight(self, species: Species) -> Int { @hauls.sum(haul => haul.w
 
 pub data AlreadyPlayed { week: Week }
 
-pub fn Season.new(number: Int) -> Season {
+pub fn Season.new(number: SeasonNumber) -> Season {
   var rng = random.new(number)
   sea = Sea.draw(edit rng, (_, species) => stock_bounds(species))
   Season { number, sea, plan: Plan.habitual(), books: Books.new(), chart: Chart.new(), reports: [] }

@@ -1,6 +1,6 @@
 import ./plans { Order }
 
-fn played_out(seed: Int, plan: Plan) -> Season {
+fn played_out(seed: SeasonNumber, plan: Plan) -> Season {
   var season = Season.new(seed)
   season.revise(plan)
   season.play_to_end()
@@ -29,7 +29,7 @@ test "fishing from habit uses up the redfish, and keeps the whole fleet in port"
   expect season.reports[7].hauls.all(haul => haul.days == 0)
 }
 
-test "every haul is in the range that the chart gave for it" (seed: Int, plan: Plan) {
+test "every haul is in the range that the chart gave for it" (seed: SeasonNumber, plan: Plan) {
   for report in played_out(seed, plan).reports {
     for haul in report.hauls {
       for species in Species.all {

@@ -8,6 +8,7 @@ import ./help_page
 import ./look { columns, rows, strong }
 import ./planner_page
 import ./result_page
+import ./seasons { SeasonNumber }
 
 // This runs again after every key, so the state may only change inside a handler.
 pub fn show(edit state: App) {
@@ -51,7 +52,7 @@ fn quit_dialog(edit state: App) {
 }
 
 // The numbers are kept short, so that one is easy to pass on.
-pub fn random_season_number() -> Int { 1 + Random.below(99_999) }
+pub fn random_season_number() -> SeasonNumber { 1 + Random.below(99_999) }
 
 fn handle_planning_keys(edit state: App) {
   if is_either_pressed(:left, 'h') { state.move_by(-1, 0) }

@@ -202,7 +202,7 @@ test "q asks first if there's a season to lose" {
 }
 
 test "no keys change a played week, or leave the projection stale" (
-  number: Int,
+  number: SeasonNumber,
   choices: List<u8>,
 ) {
   var state = App.new(number), session = ui.Session.new((80, 24))
