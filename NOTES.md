@@ -1,7 +1,7 @@
 # Notes
 
 ## Open questions about the spec
-- **What happens to the haul that uses up an allowance?** The spec doesn't say. Here allowances are checked each morning, so the last day's catch can go over. It's counted and paid in full, and the ground is closed from the next morning. So there's no reward for an all-out last week.
+- **What happens to the haul that uses up an allowance?** The spec doesn't say. Here allowances are checked each morning, so the last day's catch can go over. It's counted and paid in full, and the ground is closed from the next morning.
 - **Is the scarce species on every ground?** It "can keep the whole fleet in port", so here it is.
 - **Is a projected range a promise?** One trip's range is. The season's ranges are likely outcomes, since a range that covered every possible season would be too wide to plan by.
 
@@ -12,3 +12,18 @@
 4. A haul only narrows my estimates, and never rules out the truth.
 5. The score is what the poorest boat earned, and I win only if every crew made a living.
 6. A week that has been played can't be changed or taken back.
+
+## Other rules
+- A week has six fishing days. A boat pays its costs only for the days that it fishes, so port is free. A trip can lose money.
+- Costs grow with the boat, the net and the distance from the boat's home ground. Any boat can use any net on any ground.
+- The stocks stay the same all season, and fishing doesn't thin them. A trip's luck is the same on each of its days.
+- Each ground has a best week for cod, haddock and saithe, and each other boat of the fleet on a ground takes 12% off the catch of those. Neither changes the catch of redfish.
+- An order for a closed ground is allowed. The boat lies in port, and learns nothing.
+- Once every ground is closed, the season ends at once.
+- One trip's forecast covers all that it could catch in six days. The season's ranges and odds come from 100 imagined seas, and a range leaves out the four lowest and four highest.
+- The first plan has every boat on its home ground with its usual net, and nearly always runs out of redfish.
+- Undo goes back no further than the last week played.
+- A score of 950,000 kroner is called a good season, and 1,150,000 a great one.
+- Nothing is saved, so q asks before giving up a season. Ctrl-C doesn't ask.
+- Seasons are numbered from 1.
+- While the terminal is too small, the only thing that a key can do is quit.
