@@ -96,13 +96,13 @@ pub fn Books.fish_week(edit self, plan: Plan, week: Week, sea: Sea) -> List<Haul
     if @is_open(haul.trip.ground) { haul.days == days_per_week }
   }
 
-  var fleet = Boat.all.filter_map(boat => Haul.new(try trips.planned(plan, week, boat), sea))
+  var fleet = Boat.all.filter_map(boat => Haul.new(try trips.planned(plan, week, boat)))
   for day in 0..days_per_week {
     invariant every haul in fleet {
       if @is_open(haul.trip.ground) { haul.days == day }
     }
 
-    @fish_day(edit fleet)
+    @fish_day(edit fleet, sea)
   }
 
   fleet
@@ -110,10 +110,11 @@ pub fn Books.fish_week(edit self, plan: Plan, week: Week, sea: Sea) -> List<Haul
 
 // Every boat goes by the books as they stood in the morning, so none is favored by its place in the
 // list.
-fn Books.fish_day(edit self, edit fleet: [Haul]) {
+fn Books.fish_day(edit self, edit fleet: [Haul], sea: Sea) {
   claim every i in 0..fleet.size {
     fleet[i].trip == (old fleet)[i].trip
-      and fleet[i].daily_catches == (old fleet)[i].daily_catches
+      and ((old fleet)[i].days == 0 or fleet[i].daily_catches == (old fleet)[i].daily_catches)
+      and (fleet[i].is_from(sea) or not (old fleet)[i].is_from(sea))
       and fleet[i].days
         == (old fleet)[i].days + if (old self).is_open(fleet[i].trip.ground) { 1 } else { 0 }
   }
@@ -138,6 +139,11 @@ fn Books.fish_day(edit self, edit fleet: [Haul]) {
       <= fleet.sum(haul => haul.daily_catch(species))
   }
 
+  claim every species: Species {
+    (old fleet).sum(haul => haul.daily_catch(species))
+      <= fleet.sum(haul => haul.daily_catch(species))
+  }
+
   morning = self
   for edit haul in fleet {
     invariant every boat: Boat {
@@ -146,7 +152,7 @@ fn Books.fish_day(edit self, edit fleet: [Haul]) {
     }
 
     if morning.is_open(haul.trip.ground) {
-      haul.days += 1
+      haul.add_day(sea)
       @enter_day(haul)
     }
   }

@@ -44,6 +44,12 @@ test "a boat that's in port, or shut out, neither earns nor pays" {
   expect Boat.all.filter(boat => books.earned(boat) != 0) == [:krykkja]
 }
 
+test "a boat that's shut out brings home the same haul from any sea" (seed: Int) {
+  var books = with_left(:redfish, 0), other_books = with_left(:redfish, 0)
+  expect books.fish_week(Plan.habitual(), 0, sea_of(seed))
+    == other_books.fish_week(Plan.habitual(), 0, sea_of(1))
+}
+
 test "the poorest boat sets the score, even with a loss" {
   books = Books { earnings: [900, 500, -20, 700, -20] }
   expect books.score() == -20 and books.poorest_boat() == :krykkja

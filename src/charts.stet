@@ -50,6 +50,8 @@ pub fn Chart.learn(edit self, haul: Haul) {
 }
 
 fn Chart.learn_of(edit self, species: Species, haul: Haul) {
+  require haul.days > 0
+
   claim @is_within(old self)
   claim every sea: Sea {
     if (old self).allows(sea) and haul.is_from(sea) { @allows(sea) }

@@ -8,9 +8,9 @@ fn sea_of(seed: Int) -> Sea {
   Sea.draw(edit rng, (_, species) => stock_bounds(species))
 }
 
-fn fished(trip: Trip, sea: Sea) -> Haul {
-  var haul = Haul.new(trip, sea)
-  haul.days = 1
+fn fished(trip: Trip, sea: Sea, days: Int = 1) -> Haul {
+  var haul = Haul.new(trip)
+  for _ in 0..days { haul.add_day(sea) }
   haul
 }
 
@@ -63,8 +63,7 @@ test "many hauls close in on the real stock" {
 }
 
 test "a full week's haul and earnings are in their ranges" (seed: Int, trip: Trip) {
-  var haul = Haul.new(trip, sea_of(seed))
-  haul.days = 6
+  haul = fished(trip, sea_of(seed), days: 6)
   for species in Species.all {
     (least, most) = Chart.new().weight_range(trip, species)
     expect least <= haul.weight(species) <= most

@@ -10,25 +10,39 @@ pub type Days = Int where 0 <= it <= days_per_week
 
 pub type Haul {
   pub readonly trip: Trip,
-  pub readonly daily_catches: [Size; species_count],
-  pub days: Days,
+  pub readonly daily_catches: [Size; species_count] = [0; species_count],
+  pub readonly days: Days = 0,
 }
   // A trip never catches a species that isn't found on its ground.
   claim every species: Species {
     @trip.ground.holds(species) or @daily_catches[Int(species)] == 0
   }
+  // A boat that never fished brings home nothing that could give the sea away.
+  claim every species: Species { @days > 0 or @daily_catches[Int(species)] == 0 }
 
 // The trip as it leaves port, with no days fished yet.
-pub fn Haul.new(trip: Trip, sea: Sea) -> Haul {
-  claim result.trip == trip and result.days == 0 and result.is_from(sea)
+pub fn Haul.new(trip: Trip) -> Haul { Haul { trip } }
 
-  var daily_catches: [Size; species_count] = [0; species_count]
-  for species in Species.all { daily_catches[Int(species)] = sea.daily_catch(trip, species) }
-  Haul { trip, daily_catches, days: 0 }
+// Every day of a trip brings up the same catch, so only the first has to look at the sea.
+pub fn Haul.add_day(edit self, sea: Sea) {
+  claim @trip == old @trip and @days == old @days + 1
+  claim if old @days > 0 { @daily_catches == old @daily_catches }
+  claim if (old self).is_from(sea) { @is_from(sea) }
+
+  if @days == 0 {
+    for species in Species.all {
+      @daily_catches[Int(species)] = sea.daily_catch(@trip, species)
+    }
+  }
+
+  @days += 1
 }
 
+// Whether this sea gives the catch that was seen. A haul of no days could be from any sea.
 pub spec fn Haul.is_from(self, sea: Sea) -> Bool {
-  every species: Species { @daily_catch(species) == sea.daily_catch(@trip, species) }
+  every species: Species {
+    @days == 0 or @daily_catch(species) == sea.daily_catch(@trip, species)
+  }
 }
 
 pub fn Haul.daily_catch(self, species: Species) -> Size { @daily_catches[Int(species)] }
