@@ -36,10 +36,44 @@ pub spec fn Chart.is_within(self, other: Chart) -> Bool {
   }
 }
 
+// Whether the haul leaves it possible that the ground has this stock of the species.
+pub spec fn leaves_possible(haul: Haul, ground: Ground, species: Species, stock: Percent) -> Bool {
+  haul.days == 0
+    or haul.trip.ground != ground
+    or could_give(
+      stock,
+      haul.trip.usual_catch(species),
+      luck_bounds(species),
+      haul.daily_catch(species),
+    )
+}
+
+// Whether the catch is between what this stock gives with the worst luck and with the best.
+spec fn could_give(stock: Percent, usual: UsualCatch, luck: Bounds, caught: Size) -> Bool {
+  usual * stock * luck.low / 10_000 <= caught <= usual * stock * luck.high / 10_000
+}
+
+// Whether this is `before`, less just the stocks that these hauls rule out.
+pub spec fn Chart.is_learned_from(self, before: Chart, hauls: [Haul]) -> Bool {
+  every ground: Ground {
+    every species: Species {
+      every stock: Percent {
+        @stock(ground, species).has(stock)
+          == (before.stock(ground, species).has(stock)
+            and every haul in hauls { leaves_possible(haul, ground, species, stock) })
+      }
+    }
+  }
+}
+
 pub fn Chart.learn(edit self, haul: Haul) {
   claim @is_within(old self)
   claim every sea: Sea {
     if (old self).allows(sea) and haul.is_from(sea) { @allows(sea) }
+  }
+
+  claim every sea: Sea {
+    if (old self).allows(sea) and haul.is_from(sea) { @is_learned_from(old self, [haul]) }
   }
 
   // A boat that was shut out never saw what it would have caught.
@@ -57,6 +91,24 @@ fn Chart.learn_of(edit self, species: Species, haul: Haul) {
     if (old self).allows(sea) and haul.is_from(sea) { @allows(sea) }
   }
 
+  claim every ground: Ground {
+    every other: Species {
+      if ground != haul.trip.ground or other != species {
+        @stock(ground, other) == (old self).stock(ground, other)
+      }
+    }
+  }
+
+  claim every sea: Sea {
+    if (old self).allows(sea) and haul.is_from(sea) {
+      every stock: Percent {
+        @stock(haul.trip.ground, species).has(stock)
+          == ((old self).stock(haul.trip.ground, species).has(stock)
+            and leaves_possible(haul, haul.trip.ground, species, stock))
+      }
+    }
+  }
+
   edit stock = @stocks[Int(haul.trip.ground)][Int(species)]
   usual = haul.trip.usual_catch(species)
   stock = narrowed(stock, usual, luck_bounds(species), haul.daily_catch(species))
@@ -66,18 +118,35 @@ fn Chart.learn_of(edit self, species: Species, haul: Haul) {
 // too large to give it with the worst.
 fn narrowed(stock: Bounds, usual: UsualCatch, luck: Bounds, caught: Size) -> Bounds {
   claim result.is_within(stock)
-  claim every real_stock: Percent {
-    if stock.has(real_stock)
-        and daily_catch(usual, real_stock, luck.low)
-          <= caught
-          <= daily_catch(usual, real_stock, luck.high) {
-      result.has(real_stock)
+  claim every real: Percent {
+    if stock.has(real) and could_give(real, usual, luck, caught) { result.has(real) }
+  }
+
+  claim every real: Percent {
+    if stock.has(real) and could_give(real, usual, luck, caught) {
+      every kept: Percent {
+        if result.has(kept) { could_give(kept, usual, luck, caught) }
+      }
     }
   }
 
   var low = stock.low, high = stock.high
-  while low < high and daily_catch(usual, low, luck.high) < caught { low += 1 }
-  while low < high and daily_catch(usual, high, luck.low) > caught { high -= 1 }
+  while low < high and daily_catch(usual, low, luck.high) < caught {
+    invariant every real: Percent {
+      if stock.has(real) and could_give(real, usual, luck, caught) { low <= real }
+    }
+
+    low += 1
+  }
+
+  while low < high and daily_catch(usual, high, luck.low) > caught {
+    invariant every real: Percent {
+      if stock.has(real) and could_give(real, usual, luck, caught) { real <= high }
+    }
+
+    high -= 1
+  }
+
   Bounds { low, high }
 }
 

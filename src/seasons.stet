@@ -1,8 +1,8 @@
 // One season, from the first plan to the final score. The real sea is private to this module.
 import random
 import ./accounts { Books }
-import ./charts { Chart }
-import ./fishery { Boat, Ground, Species, Week, week_count }
+import ./charts { Chart, leaves_possible }
+import ./fishery { Boat, Ground, Percent, Species, Week, week_count }
 import ./hauls { Haul }
 import ./plans { Plan }
 import ./projections { Outlook, project }
@@ -27,6 +27,18 @@ pub type Season {
   claim @reports.size <= week_count
   // The estimates never rule out the truth.
   claim @chart.allows(@sea)
+  // The estimates are just the stocks that the reported hauls leave possible, so they hold all that
+  // the fleet has seen and nothing that it hasn't.
+  claim every ground: Ground {
+    every species: Species {
+      every stock: Percent {
+        @chart.stock(ground, species).has(stock)
+          == (stock_bounds(species).has(stock) and every report in @reports {
+            every haul in report.hauls { leaves_possible(haul, ground, species, stock) }
+          })
+      }
+    }
+  }
   // The allowances are charged for all the fish in the reports, and for nothing else.
   claim every species: Species {
     @books.caught(species) == @reports.sum(report => report.weight(species))
@@ -114,7 +126,12 @@ pub fn Season.play_week(edit self) -> Week {
   books_before = @books
   chart_before = @chart
   hauls = @books.fish_week(@plan, week, @sea)
-  for haul in hauls { @chart.learn(haul) }
+  for at, haul in hauls {
+    invariant @chart.allows(@sea) and @chart.is_learned_from(chart_before, hauls[..at])
+
+    @chart.learn(haul)
+  }
+
   @reports.push(Report { hauls, chart_before, books_before, books_after: @books })
   week
 }

@@ -49,3 +49,14 @@ test "a week narrows the estimates for the grounds that were fished" {
 
   expect season.chart.stock(:malangen, :redfish) == stock_bounds(:redfish)
 }
+
+test "a boat that's shut out teaches the fleet nothing about its ground" {
+  var season = Season.new(each(1..=10)), plan = Plan.habitual()
+  plan.set(7, :terna, Order { ground: :malangen, net: :trawl })
+  season.revise(plan)
+  season.play_to_end()
+  expect season.reports[7].haul_of(:terna)?.days == 0 and not season.has_fished(:malangen)
+  for species in Species.all {
+    expect season.chart.stock(:malangen, species) == stock_bounds(species)
+  }
+}
