@@ -53,6 +53,15 @@ pub fn Books.score(self) -> Int {
   @earned(@poorest_boat())
 }
 
+// Whether each boat that was to sail made the trip that the plan ordered, once, and no other did.
+pub spec fn are_as_planned(hauls: [Haul], plan: Plan, week: Week) -> Bool {
+  (every haul in hauls { trips.planned(plan, week, haul.trip.boat) == haul.trip })
+    and every boat: Boat {
+      hauls.count(haul => haul.trip.boat == boat)
+        == if plan.order(week, boat).ground is none { 0 } else { 1 }
+    }
+}
+
 // Plays one week of the plan in this sea, and returns a haul for each boat that was to sail.
 pub fn Books.fish_week(edit self, plan: Plan, week: Week, sea: Sea) -> List<Haul> {
   // Every fish counts, and each boat is paid for its own.
@@ -61,7 +70,7 @@ pub fn Books.fish_week(edit self, plan: Plan, week: Week, sea: Sea) -> List<Haul
   }
 
   claim every boat: Boat {
-    @earned(boat) == (old self).earned(boat) + result.sum(haul => pay_from(haul, boat))
+    @earned(boat) == (old self).earned(boat) + result.sum(haul => haul.pay_for(boat))
   }
 
   // Not one more fish is caught of a species whose allowance is gone.
@@ -78,14 +87,8 @@ pub fn Books.fish_week(edit self, plan: Plan, week: Week, sea: Sea) -> List<Haul
     }
   }
 
-  // The hauls are those of the plan, in this sea.
-  claim every boat: Boat {
-    if trips.planned(plan, week, boat) is some(trip) { result.any(haul => haul.trip == trip) }
-  }
-
-  claim every haul in result {
-    trips.planned(plan, week, haul.trip.boat) == haul.trip and haul.is_from(sea)
-  }
+  claim are_as_planned(result, plan, week)
+  claim every haul in result { haul.is_from(sea) }
 
   // Nobody fishes a closed ground, and nobody loses a day on one that stays open.
   claim every haul in result {
@@ -129,8 +132,8 @@ fn Books.fish_day(edit self, edit fleet: [Haul], sea: Sea) {
   }
 
   claim every boat: Boat {
-    @earned(boat) - fleet.sum(haul => pay_from(haul, boat))
-      == (old self).earned(boat) - (old fleet).sum(haul => pay_from(haul, boat))
+    @earned(boat) - fleet.sum(haul => haul.pay_for(boat))
+      == (old self).earned(boat) - (old fleet).sum(haul => haul.pay_for(boat))
   }
 
   claim every species: Species {
@@ -147,8 +150,8 @@ fn Books.fish_day(edit self, edit fleet: [Haul], sea: Sea) {
   morning = self
   for edit haul in fleet {
     invariant every boat: Boat {
-      @earned(boat) - fleet.sum(each => pay_from(each, boat))
-        == morning.earned(boat) - (old fleet).sum(each => pay_from(each, boat))
+      @earned(boat) - fleet.sum(each => each.pay_for(boat))
+        == morning.earned(boat) - (old fleet).sum(each => each.pay_for(boat))
     }
 
     if morning.is_open(haul.trip.ground) {
@@ -170,8 +173,4 @@ fn Books.enter_day(edit self, haul: Haul) {
 
   for species in Species.all { @weights[Int(species)] += haul.daily_catch(species) }
   @earnings[Int(haul.trip.boat)] += haul.daily_earnings()
-}
-
-spec fn pay_from(haul: Haul, boat: Boat) -> Int {
-  if haul.trip.boat == boat { haul.days * haul.daily_earnings() } else { 0 }
 }

@@ -1,5 +1,5 @@
 // What a trip really brought up.
-import ./fishery { Species, species_count }
+import ./fishery { Boat, Species, species_count }
 import ./seas { Sea }
 import ./trips { Trip }
 
@@ -53,4 +53,17 @@ pub fn Haul.is_cut_short(self) -> Bool { @days < days_per_week }
 
 pub fn Haul.weight(self, species: Species) -> Int { @days * @daily_catch(species) }
 
-pub fn Haul.earnings(self) -> Int { @days * @daily_earnings() }
+pub fn Haul.earnings(self) -> Int {
+  claim result == @pay_for(@trip.boat)
+
+  // All that it caught is sold, and it pays its costs only for the days that it fished.
+  claim result
+    == Species.all.sum(species => @weight(species) * species.price) - @days * @trip.daily_cost()
+
+  @days * @daily_earnings()
+}
+
+// A boat is paid for its own hauls alone.
+pub spec fn Haul.pay_for(self, boat: Boat) -> Int {
+  if @trip.boat == boat { @days * @daily_earnings() } else { 0 }
+}

@@ -1,13 +1,12 @@
 // One season, from the first plan to the final score. The real sea is private to this module.
 import random
-import ./accounts { Books }
+import ./accounts { Books, are_as_planned }
 import ./charts { Chart, leaves_possible }
 import ./fishery { Boat, Ground, Percent, Species, Week, week_count }
 import ./hauls { Haul }
 import ./plans { Plan }
 import ./projections { Outlook, project }
 import ./seas { Sea, stock_bounds }
-import ./trips
 
 // What a boat has to earn in a season for its crew to live on.
 pub const living = 750_000
@@ -43,6 +42,14 @@ pub type Season {
   claim every species: Species {
     @books.caught(species) == @reports.sum(report => report.weight(species))
   }
+  // Each boat has earned what its hauls in the reports paid, and nothing else.
+  claim every boat: Boat {
+    @books.earned(boat) == @reports.sum(report => report.pay_for(boat))
+  }
+  // The reports hold the trips that the plan ordered, and what they caught in the real sea.
+  claim every week, report in @reports {
+    are_as_planned(report.hauls, @plan, week) and every haul in report.hauls { haul.is_from(@sea) }
+  }
 
 // A week that has been played.
 pub data Report { hauls: List<Haul>, chart_before: Chart, books_before: Books, books_after: Books }
@@ -58,6 +65,8 @@ pub fn Report.used_up(self, species: Species) -> Bool {
 }
 
 spec fn Report.weight(self, species: Species) -> Int { @hauls.sum(haul => haul.weight(species)) }
+
+spec fn Report.pay_for(self, boat: Boat) -> Int { @hauls.sum(haul => haul.pay_for(boat)) }
 
 pub data AlreadyPlayed { week: Week }
 
@@ -116,10 +125,6 @@ pub fn Season.play_week(edit self) -> Week {
   claim result == old @reports.size
   claim @reports.size == result + 1 and @reports[..result] == old @reports
   claim @plan == old @plan and @sea == old @sea
-  claim every haul in @reports[result].hauls {
-    haul.is_from(@sea) and trips.planned(@plan, result, haul.trip.boat) == haul.trip
-  }
-
   claim @chart.is_within(old @chart)
 
   week = @reports.size

@@ -32,6 +32,10 @@ pub fn planned(plan: Plan, week: Week, boat: Boat) -> Trip? {
     trip.week == week and trip.boat == boat and trip.net == plan.weeks[week][Int(boat)].net
   }
 
+  claim if result is some(trip) {
+    trip.neighbors == Boat.all.count(each => plan.weeks[week][Int(each)].ground == trip.ground) - 1
+  }
+
   considered(plan, week, boat, try plan.order(week, boat).ground)
 }
 
