@@ -62,6 +62,27 @@ pub spec fn are_as_planned(hauls: [Haul], plan: Plan, week: Week) -> Bool {
     }
 }
 
+// Whether each boat fished on just those days when every species on its ground had allowance left
+// in the morning. `monday` is the books as the week began.
+pub spec fn keep_to_closures(hauls: [Haul], monday: Books) -> Bool {
+  every haul in hauls {
+    every day in 0..days_per_week {
+      (day < haul.days) == was_open(haul.trip.ground, day, hauls, monday)
+    }
+  }
+}
+
+spec fn was_open(ground: Ground, day: Int, hauls: [Haul], monday: Books) -> Bool {
+  every species: Species {
+    ground.reputation(species) == 0
+      or monday.caught(species) + caught_before(day, hauls, species) < species.allowance
+  }
+}
+
+spec fn caught_before(day: Int, hauls: [Haul], species: Species) -> Int {
+  hauls.sum(haul => min(haul.days, day) * haul.daily_catch(species))
+}
+
 // Plays one week of the plan in this sea, and returns a haul for each boat that was to sail.
 pub fn Books.fish_week(edit self, plan: Plan, week: Week, sea: Sea) -> List<Haul> {
   // Every fish counts, and each boat is paid for its own.
@@ -90,6 +111,8 @@ pub fn Books.fish_week(edit self, plan: Plan, week: Week, sea: Sea) -> List<Haul
   claim are_as_planned(result, plan, week)
   claim every haul in result { haul.is_from(sea) }
 
+  claim keep_to_closures(result, old self)
+
   // Nobody fishes a closed ground, and nobody loses a day on one that stays open.
   claim every haul in result {
     if not (old self).is_open(haul.trip.ground) { haul.days == 0 }
@@ -105,7 +128,36 @@ pub fn Books.fish_week(edit self, plan: Plan, week: Week, sea: Sea) -> List<Haul
       if @is_open(haul.trip.ground) { haul.days == day }
     }
 
+    invariant every haul in fleet { haul.days <= day }
+    invariant every species: Species {
+      @caught(species) == (old self).caught(species) + fleet.sum(haul => haul.weight(species))
+    }
+
+    invariant every haul in fleet {
+      every past in 0..day {
+        (past < haul.days) == was_open(haul.trip.ground, past, fleet, old self)
+      }
+    }
+
+    spec before = fleet
+    spec morning = self
+    prove every species: Species {
+      caught_before(day, fleet, species) == fleet.sum(haul => haul.weight(species))
+    }
+
+    prove every ground: Ground { was_open(ground, day, fleet, old self) == @is_open(ground) }
     @fish_day(edit fleet, sea)
+    prove every past in 0..=day {
+      every species: Species {
+        caught_before(past, fleet, species) == caught_before(past, before, species)
+      }
+    }
+
+    prove every past in 0..=day {
+      every ground: Ground {
+        was_open(ground, past, fleet, old self) == was_open(ground, past, before, old self)
+      }
+    }
   }
 
   fleet

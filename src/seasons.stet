@@ -1,6 +1,6 @@
 // One season, from the first plan to the final score. The real sea is private to this module.
 import random
-import ./accounts { Books, are_as_planned }
+import ./accounts { Books, are_as_planned, keep_to_closures }
 import ./charts { Chart, leaves_possible }
 import ./fishery { Boat, Ground, Percent, Species, Week, week_count }
 import ./hauls { Haul }
@@ -50,6 +50,19 @@ pub type Season {
   claim every week, report in @reports {
     are_as_planned(report.hauls, @plan, week) and every haul in report.hauls { haul.is_from(@sea) }
   }
+  // Each week began with the books as the one before left them, and added its own catch to them.
+  claim every week, report in @reports {
+    report.books_before == if week == 0 { Books.new() } else { @reports[week - 1].books_after }
+  }
+  claim @books == if @reports.last() is some(report) { report.books_after } else { Books.new() }
+  claim every report in @reports {
+    every species: Species {
+      report.books_after.caught(species)
+        == report.books_before.caught(species) + report.weight(species)
+    }
+  }
+  // No boat fished a closed ground, or was kept from an open one, on any day.
+  claim every report in @reports { keep_to_closures(report.hauls, report.books_before) }
 
 // A week that has been played.
 pub data Report { hauls: List<Haul>, chart_before: Chart, books_before: Books, books_after: Books }
@@ -125,6 +138,7 @@ pub fn Season.play_week(edit self) -> Week {
   claim result == old @reports.size
   claim @reports.size == result + 1 and @reports[..result] == old @reports
   claim @plan == old @plan and @sea == old @sea
+  claim @reports[result].chart_before == old @chart
   claim @chart.is_within(old @chart)
 
   week = @reports.size
