@@ -21,6 +21,10 @@ pub type App {
   // Why the last key did nothing. This is usually empty.
   pub readonly notice: Text = "",
 }
+  // The projection on the screen is never out of date.
+  claim @outlook == @season.outlook()
+  // Nothing that the player does, not even undo, reaches back into a week that has been played.
+  claim every method { @season.continues(old @season) }
 
 pub fn App.new(season_number: SeasonNumber) -> App {
   season = Season.new(season_number)
@@ -77,6 +81,18 @@ fn App.adopt(edit self, plan: Plan) {
 
 // Plays the next week, or shows the result again if there isn't one.
 pub fn App.sail(edit self) {
+  claim @season.plan == old @season.plan
+
+  // The player loses the weeks that remain only if this one left every ground closed.
+  claim if (old @season).next_week() is some(week) {
+    @season.reports.size
+      == if Ground.all.any(ground => @season.reports[week].books_after.is_open(ground)) {
+        week + 1
+      } else {
+        week_count
+      }
+  }
+
   @notice.clear()
   if @season.is_over() {
     @page = :result

@@ -63,6 +63,17 @@ pub type Season {
   }
   // No boat fished a closed ground, or was kept from an open one, on any day.
   claim every report in @reports { keep_to_closures(report.hauls, report.books_before) }
+  claim every method { @continues(old self) }
+
+// Whether this is the same season as `earlier`, with no played week changed or taken back, and no
+// estimate widened.
+pub spec fn Season.continues(self, earlier: Season) -> Bool {
+  @number == earlier.number
+    and @sea == earlier.sea
+    and earlier.reports.is_prefix_of(@reports)
+    and (every week in 0..earlier.reports.size { @plan.weeks[week] == earlier.plan.weeks[week] })
+    and @chart.is_within(earlier.chart)
+}
 
 // A week that has been played.
 pub data Report { hauls: List<Haul>, chart_before: Chart, books_before: Books, books_after: Books }
@@ -156,5 +167,7 @@ pub fn Season.play_week(edit self) -> Week {
 }
 
 pub fn Season.play_to_end(edit self) {
+  claim @is_over() and @plan == old @plan
+
   while not @is_over() { _ = @play_week() }
 }
