@@ -226,3 +226,18 @@ fn Books.enter_day(edit self, haul: Haul) {
   for species in Species.all { @weights[Int(species)] += haul.daily_catch(species) }
   @earnings[Int(haul.trip.boat)] += haul.daily_earnings()
 }
+
+pub proof fn same_books(a: Books, b: Books) {
+  require every species: Species { a.caught(species) == b.caught(species) }
+  require every boat: Boat { a.earned(boat) == b.earned(boat) }
+
+  claim a == b
+
+  prove every i in 0..species_count { a.weights[i] == b.weights[i] } by {
+    prove a.caught(Species.all[i]) == b.caught(Species.all[i])
+  }
+
+  prove every i in 0..boat_count { a.earnings[i] == b.earnings[i] } by {
+    prove a.earned(Boat.all[i]) == b.earned(Boat.all[i])
+  }
+}

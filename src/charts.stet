@@ -185,3 +185,30 @@ pub fn Chart.daily_guess(self, trip: Trip, species: Species) -> Size {
 pub fn Chart.worth(self, trip: Trip) -> Int {
   trip.daily_earnings(species => @daily_guess(trip, species)) / @daily_guess(trip, :redfish)
 }
+
+pub proof fn same_chart(a: Chart, b: Chart) {
+  require every ground: Ground {
+    every species: Species {
+      every stock: Percent {
+        a.stock(ground, species).has(stock) == b.stock(ground, species).has(stock)
+      }
+    }
+  }
+
+  claim a == b
+
+  prove every ground: Ground {
+    every species: Species { a.stock(ground, species) == b.stock(ground, species) }
+  } by {
+    x = a.stock(ground, species)
+    y = b.stock(ground, species)
+    prove x.has(x.low) and x.has(x.high) and y.has(y.low) and y.has(y.high)
+    prove y.has(x.low) and y.has(x.high) and x.has(y.low) and x.has(y.high)
+  }
+
+  prove every i in 0..ground_count { a.stocks[i] == b.stocks[i] } by {
+    prove every j in 0..species_count { a.stocks[i][j] == b.stocks[i][j] } by {
+      prove a.stock(Ground.all[i], Species.all[j]) == b.stock(Ground.all[i], Species.all[j])
+    }
+  }
+}

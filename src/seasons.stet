@@ -120,14 +120,30 @@ pub fn Season.is_won(self) -> Bool {
 
 pub fn Season.outlook(self) -> Outlook { project(@plan, @reports.size, @books, @chart) }
 
-// Two fleets that have seen the same things get the same projection, however their seas differ.
+// Two fleets with the same plan and the same hauls have the same estimates, and get the same
+// projection, however their seas differ.
 pub proof fn outlook_ignores_the_sea(a: Season, b: Season) {
   require a.plan == b.plan and a.reports.size == b.reports.size
-  require a.books == b.books and a.chart == b.chart
+  require every week in 0..a.reports.size { a.reports[week].hauls == b.reports[week].hauls }
 
+  claim a.books == b.books and a.chart == b.chart
   claim if a.outlook() returns first {
     if b.outlook() returns second { first == second }
   }
+
+  prove every species: Species { a.books.caught(species) == b.books.caught(species) }
+  prove every boat: Boat { a.books.earned(boat) == b.books.earned(boat) }
+
+  accounts.same_books(a.books, b.books)
+  prove every ground: Ground {
+    every species: Species {
+      every stock: Percent {
+        a.chart.stock(ground, species).has(stock) == b.chart.stock(ground, species).has(stock)
+      }
+    }
+  }
+
+  charts.same_chart(a.chart, b.chart)
 }
 
 // Adopts another plan, unless it differs in a week that has been played.
