@@ -162,14 +162,29 @@ pub fn Chart.daily_range(self, trip: Trip, species: Species) -> (Size, Size) {
   (daily_catch(usual, stock.low, luck.low), daily_catch(usual, stock.high, luck.high))
 }
 
+// Whether the haul is six days of this trip, in a sea that hasn't been ruled out.
+spec fn Chart.could_see_full_week(self, trip: Trip, haul: Haul) -> Bool {
+  haul.trip == trip
+    and haul.days == days_per_week
+    and any sea: Sea { @allows(sea) and haul.is_from(sea) }
+}
+
 // The least and the most that the trip can catch in a full week.
 pub fn Chart.weight_range(self, trip: Trip, species: Species) -> (Int, Int) {
+  claim every haul: Haul {
+    if @could_see_full_week(trip, haul) { result.0 <= haul.weight(species) <= result.1 }
+  }
+
   (least, most) = @daily_range(trip, species)
   (least * days_per_week, most * days_per_week)
 }
 
 // The least and the most that the trip can earn in a full week.
 pub fn Chart.earnings_range(self, trip: Trip) -> (Int, Int) {
+  claim every haul: Haul {
+    if @could_see_full_week(trip, haul) { result.0 <= haul.pay_for(trip.boat) <= result.1 }
+  }
+
   least = trip.daily_earnings(species => @daily_range(trip, species).0)
   most = trip.daily_earnings(species => @daily_range(trip, species).1)
   (least * days_per_week, most * days_per_week)

@@ -73,6 +73,20 @@ test "a full week's haul and earnings are in their ranges" (seed: Int, trip: Tri
   expect low <= haul.earnings() <= high
 }
 
+test "a trip's ranges run from the poorest stock and worst luck to the richest and best" {
+  var chart = Chart.new()
+  chart.stocks[Int(Ground.egga)][Int(Species.redfish)] = Bounds { low: 50, high: 90 }
+
+  // The usual day is 1026 kg of haddock, 3964 of saithe and 161 of redfish, and costs 16,900.
+  expect Species.all.map(species => chart.weight_range(trawl_at_egga, species))
+    == [(0, 0), (6 * 492, 6 * 1723), (6 * 1902, 6 * 6659), (6 * 48, 6 * 202)]
+  expect chart.earnings_range(trawl_at_egga)
+    == (
+      6 * (492 * 18 + 1902 * 12 + 48 * 10 - 16_900),
+      6 * (1723 * 18 + 6659 * 12 + 202 * 10 - 16_900),
+    )
+}
+
 test "a trip's worth is its earnings for each kilogram of redfish" {
   expect Chart.new().worth(trawl_at_egga) == (1026 * 18 + 3964 * 12 + 161 * 10 - 16_900) / 161
 }
