@@ -69,3 +69,76 @@ test "about nine seasons in ten end inside the projected range" {
 
   expect 160 <= hits <= 196
 }
+
+test "each boat's earnings and each species' catch end in their ranges about as often" {
+  weeks_played = each(0, 4)
+  var boat_hits = [0; boat_count], species_hits = [0; species_count]
+  for seed in 1..=200 {
+    var season = Season.new(seed)
+    season.revise(all_at_home_with(:seine))
+    for _ in 0..weeks_played { _ = season.play_week() }
+    outlook = season.outlook()
+    season.play_to_end()
+    for boat in Boat.all {
+      range = outlook.range_of(books => books.earned(boat))
+      if range.low <= season.books.earned(boat) <= range.high { boat_hits[Int(boat)] += 1 }
+    }
+
+    for species in Species.all {
+      range = outlook.range_of(books => books.caught(species))
+      if range.low <= season.books.caught(species) <= range.high { species_hits[Int(species)] += 1 }
+    }
+  }
+
+  for hits in boat_hits { expect 160 <= hits <= 196 }
+  for hits in species_hits { expect 160 <= hits <= 196 }
+}
+
+test "no season's sea comes from the seed of the imagined ones" {
+  expect SeasonNumber.of(imagination_seed) is none
+}
+
+fn plain_range(outcomes: [Int]) -> Range {
+  sorted = outcomes.sorted()
+  Range { low: sorted[4], middle: sorted[50], high: sorted[95] }
+}
+
+// This plays the hundred seas side by side, and works out each week's figures as it goes.
+test "a projection agrees with a plain replay of the weeks ahead" (
+  seed: SeasonNumber,
+  plan: Plan,
+  weeks_played: Week,
+) {
+  var season = Season.new(seed)
+  season.revise(plan)
+  for _ in 0..weeks_played { _ = season.play_week() }
+  outlook = season.outlook()
+
+  var rng = random.new(0), seas = List<Sea>(), all_books = List.filled(100, season.books)
+  for _ in 0..100 {
+    seas.push(Sea.draw(edit rng, (ground, species) => season.chart.stock(ground, species)))
+  }
+
+  for week in weeks_played..8 {
+    var cut_short = List<Boat>()
+    for at, sea in seas {
+      for haul in all_books[at].fish_week(plan, week, sea) {
+        if haul.days < 6 { cut_short.push(haul.trip.boat) }
+      }
+    }
+
+    for boat in Boat.all {
+      expect outlook.odds_of_closure(week, boat) == cut_short.count(each => each == boat)
+    }
+
+    expect outlook.redfish_left(week)
+      == plain_range(all_books.map(books => 7000 - books.caught(:redfish)))
+  }
+
+  for boat in Boat.all {
+    earnings = all_books.map(books => books.earned(boat))
+    expect outlook.range_of(books => books.earned(boat)) == plain_range(earnings)
+    expect outlook.odds_of(books => books.earned(boat) >= 300_000)
+      == earnings.count(earned => earned >= 300_000)
+  }
+}
