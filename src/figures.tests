@@ -1,0 +1,201 @@
+// Reads the figures off the screens, and compares each with the one that belongs there. What has
+// happened is added up afresh from the hauls, and not taken from the books.
+import random
+import extra/term_ui as ui
+import ./app { App, app_showing }
+import ./fishery { Boat, Ground, Net, Species, Week }
+import ./hauls { Haul }
+import ./look { amount, money, money_range, span, unit, weight, weight_range }
+import ./plans { Order, Plan }
+import ./seasons { Season, SeasonNumber }
+import ./view
+
+type WeeksPlayed = Int where 0 <= it <= 8
+
+// Each boat's ground for the whole season. In season 1, seines there use up the haddock in week 7.
+const haddock_grounds: List<Ground> = [:fugloy, :malangen, :fugloy, :egga, :nordkapp]
+
+fn staying_on(grounds: [Ground], net: Net) -> Plan {
+  var plan = Plan.habitual()
+  for week in 0..8 {
+    for boat in Boat.all {
+      plan.set(week, boat, Order { ground: grounds[Int(boat)], net })
+    }
+  }
+
+  plan
+}
+
+// A boat is in port one week in seven.
+fn random_plan(seed: Int) -> Plan {
+  var rng = random.new(seed), plan = Plan.habitual()
+  for week in 0..8 {
+    for boat in Boat.all {
+      ground = Ground.all.get(rng.below(7))
+      plan.set(week, boat, Order { ground, net: Net.all[rng.below(3)] })
+    }
+  }
+
+  plan
+}
+
+// Between them, these have closures of some grounds and of all, crowds, losses and weeks in port.
+fn sample_plans() -> List<Plan> {
+  [
+    Plan.habitual(),
+    staying_on(haddock_grounds, :seine),
+    staying_on([:vestfjord, :vestfjord, :rost, :nordkapp, :vestfjord], :gillnet),
+    staying_on([:nordkapp; 5], :seine),
+    random_plan(1),
+    random_plan(2),
+  ]
+}
+
+fn season_after(number: SeasonNumber, plan: Plan, weeks_played: Int) -> Season {
+  var season = Season.new(number)
+  season.revise(plan)
+  for _ in 0..weeks_played { _ = season.play_week() }
+  season
+}
+
+// Returns the lines that aren't blank. A taller terminal only adds blank ones.
+fn screen_of(take state: App, height: Int = 24) -> List<Text> {
+  var session = ui.Session.new((80, height))
+  frame = session.render((edit provider) => with ui.View = edit provider { view.show(edit state) })
+  frame.text().lines().filter(line => not line.is_blank()).map(line => copy line)
+}
+
+// Leaves out the rules, and has one space between words. Figures that touch would be one word.
+fn words_of(line: Str) -> Text { line.replace("─", " ").words().list().join(" ") }
+
+fn between(line: Str, from: Int, to: Int) -> Text {
+  var text = ""
+  for at, char in line.char_list() {
+    if from <= at < to { text.push_char(char) }
+  }
+
+  text
+}
+
+fn hauls_of(season: Season, weeks: Int = 8) -> List<Haul> {
+  season.reports.first_items(weeks).flat_map(report => copy report.hauls)
+}
+
+fn caught_in(hauls: [Haul], species: Species) -> Int {
+  hauls.sum(haul => haul.days * haul.daily_catches[Int(species)])
+}
+
+fn earned_in(hauls: [Haul], boat: Boat) -> Int {
+  own = hauls.filter(haul => haul.trip.boat == boat)
+  sales = Species.all.sum(species => caught_in(own, species) * species.price)
+  sales - own.sum(haul => haul.days * haul.trip.daily_cost())
+}
+
+fn lowest(earned_by: fn(Boat) -> Int) -> Int {
+  Boat.all.map(earned_by).min() else panic("there are five boats")
+}
+
+fn check_score(line: Str, season: Season) {
+  if season.reports.size == 8 {
+    score = lowest(boat => earned_in(hauls_of(season), boat))
+    expect line == "The poorest boat earned {money(score)}."
+    return
+  }
+
+  outlook = season.outlook()
+  range = outlook.range_of(books => lowest(boat => books.earned(boat)))
+  odds = outlook.odds_of(books => Boat.all.all(boat => books.earned(boat) >= 750_000))
+  expect line
+    == "The poorest boat is heading for {money_range(range.low, range.high)}. "
+      + "Odds that all make 750k: {odds}%"
+}
+
+fn check_table(lines: [Text], season: Season) {
+  played = season.reports.size
+  outlook = season.outlook()
+  numbers = List.filled_by(8, week => if week == played { "[{week + 1}]" } else { "{week + 1}" })
+  expect words_of(lines[0]) == "Week {numbers.join(" ")} Earned Projected Odds"
+
+  for boat in Boat.all {
+    line = lines[1 + Int(boat)]
+    expect line.starts_with(boat.title)
+    for week in 0..8 {
+      was_cut_short = hauls_of(season)
+        .any(haul => haul.trip.week == week and haul.trip.boat == boat and haul.days < 6)
+      risk = if week < played { 0 } else { outlook.odds_of_closure(week, boat) }
+      mark = if was_cut_short or risk >= 50 { "!" } else if risk >= 10 { "?" } else { " " }
+      order = season.plan.weeks[week][Int(boat)]
+      cell = order.ground.map(ground => "{ground.short_title} {order.net.key}") else "port "
+      expect between(line, 9 + 6 * week, 15 + 6 * week) == cell + mark
+    }
+
+    earned = earned_in(hauls_of(season), boat)
+    range = outlook.range_of(books => books.earned(boat))
+    odds = outlook.odds_of(books => books.earned(boat) >= 750_000)
+    expect words_of(between(line, 57, 80))
+      == "{money(earned)} {money_range(range.low, range.high)} {odds}%"
+  }
+
+  redfish = List.filled_by(8, week => {
+    left = if week < played {
+      7000 - caught_in(hauls_of(season, weeks: week + 1), :redfish)
+    } else {
+      outlook.redfish_left(week).middle
+    }
+
+    if left > 0 { "{left}" } else { "gone" }
+  })
+
+  expect words_of(lines[6]) == "Redfish {redfish.join(" ")} kg left after the week"
+}
+
+fn check_allowances(lines: [Text], season: Season) {
+  outlook = season.outlook()
+  expect words_of(lines[0]) == "Allowances Caught Projected Runs out"
+  for species in Species.all {
+    caught = caught_in(hauls_of(season), species)
+    range = outlook.range_of(books => books.caught(species))
+    risk = outlook.odds_of(books => books.caught(species) >= species.allowance)
+
+    var bar = ""
+    for cell in 1..=28 {
+      // A cell is filled once the weight has reached its right edge.
+      edge = (species.allowance * cell).ceil_div(28)
+      filled = [caught, range.low, range.high].count(kilograms => kilograms >= edge)
+      bar.add(["·", "░", "▒", "█"][filled])
+    }
+
+    used = "{amount(species, caught)} of {weight(species, species.allowance)}"
+    projected = weight_range(species, range.low, range.high)
+    runs_out = if caught >= species.allowance { "gone" } else { "{risk}%" }
+    expect words_of(lines[1 + Int(species)])
+      == "{species.title} {bar} {used} {projected} {runs_out}"
+  }
+}
+
+fn check_planner(season: Season, week: Week, boat: Boat) {
+  state = app_showing(season, :planner, week, boat)
+  lines = screen_of(state)
+  expect screen_of(state, height: 28) == lines
+  expect lines[0].ends_with(" Season {season.number}")
+  check_score(lines[1], season)
+  check_table(lines[2..9], season)
+  check_allowances(lines[9..14], season)
+}
+
+test "the planner's figures are right in every week of some sample seasons" {
+  plan = each(sample_plans())
+  for played in 0..=8 {
+    check_planner(season_after(1, plan, played), min(played, 7), Boat.all[played % 5])
+  }
+}
+
+test "the planner's figures are right for any plan" (
+  number: SeasonNumber,
+  plan: Plan,
+  played: WeeksPlayed,
+  week: Week,
+  boat: Boat,
+) {
+  check_planner(season_after(number, plan, played), week, boat)
+}
