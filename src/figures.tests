@@ -3,11 +3,13 @@
 import random
 import extra/term_ui as ui
 import ./app { App, app_showing }
+import ./charts { Chart }
 import ./fishery { Boat, Ground, Net, Species, Week }
 import ./hauls { Haul }
-import ./look { amount, money, money_range, span, unit, weight, weight_range }
+import ./look { amount, money, money_range, span, weight, weight_range }
 import ./plans { Order, Plan }
 import ./seasons { Season, SeasonNumber }
+import ./trips { Trip }
 import ./view
 
 type WeeksPlayed = Int where 0 <= it <= 8
@@ -167,10 +169,97 @@ fn check_allowances(lines: [Text], season: Season) {
 
     used = "{amount(species, caught)} of {weight(species, species.allowance)}"
     projected = weight_range(species, range.low, range.high)
-    runs_out = if caught >= species.allowance { "gone" } else { "{risk}%" }
+    runs_out = if is_gone(hauls_of(season), species) { "gone" } else { "{risk}%" }
     expect words_of(lines[1 + Int(species)])
       == "{species.title} {bar} {used} {projected} {runs_out}"
   }
+}
+
+const catch_headings = "Cod t Haddock t Saithe t Redfish kg Earnings"
+
+fn is_gone(hauls: [Haul], species: Species) -> Bool {
+  caught_in(hauls, species) >= species.allowance
+}
+
+// Returns the first species on the ground whose allowance these hauls have used up.
+fn closer_of(ground: Ground, hauls: [Haul]) -> Species? {
+  Species.all.first_where(species => ground.reputation(species) > 0 and is_gone(hauls, species))
+}
+
+fn forecast_of(trip: Trip, chart: Chart) -> Text {
+  var text = ""
+  for species in Species.all {
+    (least, most) = chart.weight_range(trip, species)
+    range = span(amount(species, least), amount(species, most))
+    text.add(if trip.ground.reputation(species) > 0 { "{range} " } else { "- " })
+  }
+
+  (low, high) = chart.earnings_range(trip)
+  text + money_range(low, high)
+}
+
+fn check_grounds(lines: [Text], season: Season, week: Week, boat: Boat) {
+  orders = season.plan.weeks[week]
+  own = orders[Int(boat)]
+  hauls = hauls_of(season)
+  expect words_of(lines[0]) == "{boat.title} in week {week + 1}, with a {own.net.title}"
+  expect words_of(lines[1]) == "Ground Run {catch_headings} Worth"
+  for at, ground in Ground.all {
+    line = words_of(lines[2 + at])
+    title = (if own.ground == ground { ">" } else { "" }) + "{at + 1} {ground.title}"
+    if closer_of(ground, hauls) is some(species) {
+      expect line == "{title} Closed: no {species.name} allowance is left"
+      continue
+    }
+
+    neighbors = Boat.all.count(other => other != boat and orders[Int(other)].ground == ground)
+    trip = Trip { week, boat, ground, net: own.net, neighbors }
+    crowd = if neighbors > 0 { " +{neighbors}" } else { "" }
+    weeks_to_peak = ground.best_week - week
+    run = "{max(130 - 12 * weeks_to_peak.abs(), 70)}%" + ["↓", "*", "↑"][weeks_to_peak.sign() + 1]
+    is_tried = hauls.any(haul => haul.trip.ground == ground and haul.days > 0)
+    worth = "{season.chart.worth(trip)}" + if is_tried { "" } else { "?" }
+    expect line == "{title}{crowd} {run} {forecast_of(trip, season.chart)} {worth}"
+  }
+
+  risk = season.outlook().odds_of_closure(week, boat)
+  expect lines[8]
+    == if risk >= 10 {
+      "Odds that a closed ground costs this trip a day or more: {risk}%"
+    } else {
+      "Worth is kroner earned per kg of redfish. The fleet must average 536."
+    }
+}
+
+// `is_after_sailing` is for the page that follows the week, where each haul has its forecast.
+fn haul_lines(season: Season, week: Week, is_after_sailing: Bool) -> List<Text> {
+  var lines: List<Text> = ["The haul of week {week + 1}", "{catch_headings} Days"]
+  for boat in Boat.all {
+    haul = season.reports[week].hauls.first_where(each => each.trip.boat == boat) else {
+      lines.push("{boat.title} stayed in port")
+      continue
+    }
+
+    title = "{boat.title} {haul.trip.ground.title} {haul.trip.net.key}"
+    if haul.days == 0 {
+      lines.push("{title} was closed, so the boat lay in port")
+      continue
+    }
+
+    catches = Species.all.map(species => {
+      caught = caught_in([haul], species)
+      if caught > 0 { amount(species, caught) } else { "-" }
+    })
+
+    lines.push("{title} {catches.join(" ")} {money(earned_in([haul], boat))} {haul.days}")
+    if is_after_sailing {
+      // This is the forecast that the player saw, before the haul narrowed it.
+      chart = season_after(season.number, season.plan, week).chart
+      lines.push("6-day forecast {forecast_of(haul.trip, chart)}")
+    }
+  }
+
+  lines
 }
 
 fn check_planner(season: Season, week: Week, boat: Boat) {
@@ -181,12 +270,18 @@ fn check_planner(season: Season, week: Week, boat: Boat) {
   check_score(lines[1], season)
   check_table(lines[2..9], season)
   check_allowances(lines[9..14], season)
+  if week < season.reports.size {
+    expect lines[14..21].map(line => words_of(line)) == haul_lines(season, week, false)
+  } else {
+    check_grounds(lines[14..23], season, week, boat)
+  }
 }
 
 test "the planner's figures are right in every week of some sample seasons" {
   plan = each(sample_plans())
   for played in 0..=8 {
-    check_planner(season_after(1, plan, played), min(played, 7), Boat.all[played % 5])
+    season = season_after(1, plan, played)
+    for week in 0..8 { check_planner(season, week, Boat.all[(played + week) % 5]) }
   }
 }
 
@@ -198,4 +293,20 @@ test "the planner's figures are right for any plan" (
   boat: Boat,
 ) {
   check_planner(season_after(number, plan, played), week, boat)
+}
+
+test "until a boat has fished, the planner is the same in every sea" (
+  number: SeasonNumber,
+  drawn: Plan,
+  played: Week,
+  week: Week,
+  boat: Boat,
+) {
+  var plan = copy drawn
+  for past in 0..played { plan.weeks[past] = [Order { ground: none, net: :seine }; 5] }
+  here = screen_of(app_showing(season_after(number, plan, played), :planner, week, boat))
+  there = screen_of(app_showing(season_after(1, plan, played), :planner, week, boat))
+
+  // The first line has the season's number.
+  expect here[1..] == there[1..]
 }
