@@ -81,7 +81,7 @@ fn replan(edit season: Season) {
   season.revise(best)
 }
 
-fn played_carefully(number: Int) -> Season {
+pub fn played_carefully(number: Int) -> Season {
   var season = Season.new(number)
   while not season.is_over() {
     replan(edit season)

@@ -3,6 +3,7 @@
 import random
 import extra/term_ui as ui
 import ./app { App, app_showing }
+import ./balance { played_carefully }
 import ./charts { Chart }
 import ./fishery { Boat, Ground, Net, Species, Week }
 import ./hauls { Haul }
@@ -46,7 +47,7 @@ fn sample_plans() -> List<Plan> {
   [
     Plan.habitual(),
     staying_on(haddock_grounds, :seine),
-    staying_on([:vestfjord, :vestfjord, :rost, :nordkapp, :vestfjord], :gillnet),
+    staying_on([:vestfjord, :vestfjord, :rost, :rost, :rost], :gillnet),
     staying_on([:nordkapp; 5], :seine),
     random_plan(1),
     random_plan(2),
@@ -309,4 +310,112 @@ test "until a boat has fished, the planner is the same in every sea" (
 
   // The first line has the season's number.
   expect here[1..] == there[1..]
+}
+
+// A gauge has 14 cells, and one is lit if any stock that belongs in it is within the bounds.
+fn lights(chart: Chart, ground: Ground, species: Species, cell: Int) -> Bool {
+  bounds = chart.stock(ground, species)
+  spread = species.stock_spread
+  any stock in bounds.low..=bounds.high { (stock - 100 + spread) * 14 / (2 * spread + 1) == cell }
+}
+
+fn check_estimates(lines: [Text], before: Chart, after: Chart) {
+  expect words_of(lines[1]) == "Cod Haddock Saithe Redfish"
+  for at, ground in Ground.all {
+    var line = ground.title + " ".repeat(15 - ground.title.char_count())
+    for species in Species.all {
+      for cell in 0..14 {
+        lit = [before, after].count(chart => lights(chart, ground, species, cell))
+        line.add(if ground.reputation(species) > 0 { ["·", "░", "█"][lit] } else { " " })
+      }
+
+      line.add("   ")
+    }
+
+    expect lines[2 + at] == line.trim_end()
+  }
+}
+
+fn check_report(number: SeasonNumber, plan: Plan, week: Week) {
+  before = season_after(number, plan, week)
+  after = season_after(number, plan, week + 1)
+  lines = screen_of(app_showing(after, :haul(week)))
+  expected = haul_lines(after, week, is_after_sailing: true)
+  expect lines[..expected.size].map(line => words_of(line)) == expected
+  check_estimates(lines[expected.size..], before.chart, after.chart)
+
+  // The news comes between the estimates and the keys.
+  news = lines[expected.size + 8..lines.size - 1].join("")
+  gone = Species.all.filter(
+    species => is_gone(hauls_of(after), species) and not is_gone(hauls_of(before), species)
+  )
+  closed = Ground.all.count(ground => closer_of(ground, hauls_of(after)) is not none)
+  grounds = if closed == 6 { "Every ground is" } else { "{closed} of the grounds are" }
+  names = gone.map(species => species.name).join(" or ")
+  expect news
+    == if gone.is_empty() { "" } else { "No {names} allowance is left. {grounds} closed." }
+}
+
+test "the report's figures are right in every week of some sample seasons" {
+  check_report(1, each(sample_plans()), each(0..8))
+}
+
+test "the report's figures are right for any plan" (number: SeasonNumber, plan: Plan, week: Week) {
+  check_report(number, plan, week)
+}
+
+fn check_result(season: Season) {
+  lines = screen_of(app_showing(season, :result)).map(line => words_of(line.replace("│", " ")))
+  hauls = hauls_of(season)
+  score = lowest(boat => earned_in(hauls, boat))
+  poorest = Boat.all.filter(boat => earned_in(hauls, boat) == score)[0]
+  poor = Boat.all.count(boat => earned_in(hauls, boat) < 750_000)
+  expect lines[0] == "Season {season.number} is over"
+  if poor == 0 {
+    expect lines[1].starts_with("Every crew made a living.")
+  } else {
+    expect lines[1] == "{poor} of the 5 crews didn't make a living."
+  }
+
+  expect lines[2] == "Your score is {score.with_commas()} kr, which is what {poorest.title} earned."
+  for at, boat in Boat.all {
+    earned = earned_in(hauls, boat)
+    bar = "▇".repeat((earned / 30_000).clamp(0, 63))
+    expect lines[5 + at] == "{boat.title} {money(earned)} {bar}".trim_end()
+  }
+
+  for at, species in Species.all {
+    left = species.allowance - caught_in(hauls, species)
+    leftovers = if left > 0 {
+      "{weight(species, left)}, which would have sold for {money(left * species.price)}"
+    } else {
+      var weeks = 1
+      while not is_gone(hauls_of(season, weeks), species) { weeks += 1 }
+      "Nothing. It ran out in week {weeks}."
+    }
+
+    expect lines[11 + at] == "{species.title} {leftovers}"
+  }
+}
+
+test "the result's figures are right for the sample seasons, and for one that's won" {
+  for plan in sample_plans() { check_result(season_after(1, plan, 8)) }
+  won = played_carefully(1)
+  expect won.is_won()
+  check_result(won)
+}
+
+test "the result's figures are right for any plan" (number: SeasonNumber, plan: Plan) {
+  check_result(season_after(number, plan, 8))
+}
+
+test "the sample seasons have the cases that they're there for" {
+  seasons = sample_plans().map(plan => season_after(1, plan, 8))
+  hauls = seasons.flat_map(season => hauls_of(season))
+  expect hauls.any(haul => haul.days == 0) and hauls.any(haul => 0 < haul.days < 6)
+  expect hauls.any(haul => haul.earnings() < 0) and hauls.any(haul => haul.trip.neighbors == 4)
+  expect seasons.any(season => hauls_of(season).size < 8 * 5)
+  for species in [Species.cod, :haddock, :redfish] {
+    expect seasons.any(season => season.books.is_used_up(species))
+  }
 }
