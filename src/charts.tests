@@ -91,6 +91,12 @@ test "a trip's worth is its earnings for each kilogram of redfish" {
   expect Chart.new().worth(trawl_at_egga) == (1026 * 18 + 3964 * 12 + 161 * 10 - 16_900) / 161
 }
 
+test "a trip's worth goes by the middle of what's been learned" {
+  var chart = Chart.new()
+  chart.stocks[Int(Ground.egga)][Int(Species.redfish)] = Bounds { low: 30, high: 70 }
+  expect chart.worth(trawl_at_egga) == (1026 * 18 + 3964 * 12 + 80 * 10 - 16_900) / 80
+}
+
 test "the thinnest trip on the cleanest ground still has a worth" (trip: Trip) {
   chart = Chart { stocks: [[Bounds { low: 20, high: 20 }; species_count]; ground_count] }
   expect chart.daily_guess(trip, :redfish) > 0

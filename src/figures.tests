@@ -2,6 +2,7 @@
 // happened is added up afresh from the hauls, and not taken from the books.
 import random
 import extra/term_ui as ui
+import extra/tui { Color, Frame }
 import ./app { App, app_showing }
 import ./balance { played_carefully }
 import ./charts { Chart }
@@ -61,11 +62,21 @@ fn season_after(number: SeasonNumber, plan: Plan, weeks_played: Int) -> Season {
   season
 }
 
-// Returns the lines that aren't blank. A taller terminal only adds blank ones.
-fn screen_of(take state: App, height: Int = 24) -> List<Text> {
+fn frame_of(take state: App, height: Int = 24) -> Frame {
   var session = ui.Session.new((80, height))
-  frame = session.render((edit provider) => with ui.View = edit provider { view.show(edit state) })
-  frame.text().lines().filter(line => not line.is_blank()).map(line => copy line)
+  session.render((edit provider) => with ui.View = edit provider { view.show(edit state) })
+}
+
+// Returns the lines that aren't blank. A taller terminal only adds blank ones.
+fn screen_of(state: App, height: Int = 24) -> List<Text> {
+  frame_of(state, height).text().lines().filter(line => not line.is_blank()).map(line => copy line)
+}
+
+// Returns the last number on a row, and its color.
+fn last_figure(frame: Frame, row: Int) -> (Int, Color)? {
+  run = try frame.runs()[row].last_where(each => each.text.bytes.any(byte => byte.is_digit()))
+  word = try run.text.words().last()
+  (try word.trim_suffix("%").to_int(), run.style.color)
 }
 
 // Leaves out the rules, and has one space between words. Figures that touch would be one word.
@@ -263,6 +274,30 @@ fn haul_lines(season: Season, week: Week, is_after_sailing: Bool) -> List<Text> 
   lines
 }
 
+fn color_of_risk(risk: Int) -> Color {
+  if risk >= 50 { :red } else if risk >= 10 { :yellow } else { :green }
+}
+
+// The colors have to agree with the figures that they're on.
+fn check_colors(frame: Frame, is_showing_grounds: Bool) {
+  // These rows end with the odds of a living, for the whole fleet and then for each boat.
+  for row in [1, 3, 4, 5, 6, 7] {
+    if last_figure(frame, row) is some((odds, color)) { expect color == color_of_risk(100 - odds) }
+  }
+
+  for row in 10..14 {
+    if frame.text().lines()[row].ends_with("gone") { continue }
+    expect last_figure(frame, row) is some((risk, color)) and color == color_of_risk(risk)
+  }
+
+  if not is_showing_grounds { return }
+  for row in 16..22 {
+    if frame.text().lines()[row].contains("Closed") { continue }
+    expect last_figure(frame, row) is some((worth, color))
+      and color == if worth >= 536 { :green } else { :yellow }
+  }
+}
+
 fn check_planner(season: Season, week: Week, boat: Boat) {
   state = app_showing(season, :planner, week, boat)
   lines = screen_of(state)
@@ -271,6 +306,7 @@ fn check_planner(season: Season, week: Week, boat: Boat) {
   check_score(lines[1], season)
   check_table(lines[2..9], season)
   check_allowances(lines[9..14], season)
+  check_colors(frame_of(state), is_showing_grounds: week >= season.reports.size)
   if week < season.reports.size {
     expect lines[14..21].map(line => words_of(line)) == haul_lines(season, week, false)
   } else {
@@ -373,9 +409,14 @@ fn check_result(season: Season) {
   expect lines[0] == "Season {season.number} is over"
   if poor == 0 {
     expect lines[1].starts_with("Every crew made a living.")
+    expect lines[1].contains("would pay them all") == (score < 950_000)
+    expect lines[1].contains("for years") == (score >= 1_150_000)
   } else {
     expect lines[1] == "{poor} of the 5 crews didn't make a living."
   }
+
+  verdict = frame_of(app_showing(season, :result)).runs()[2][0]
+  expect verdict.style.color == if poor == 0 { :green } else { :red }
 
   expect lines[2] == "Your score is {score.with_commas()} kr, which is what {poorest.title} earned."
   for at, boat in Boat.all {

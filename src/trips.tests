@@ -23,6 +23,7 @@ test "a poor week or a crowd costs the wanted fish, but spares no redfish" {
 
 test "a trip costs more with a heavier net, and farther from home" {
   expect krykkja_at_malangen.daily_cost() == 5500 + 9000 + 60 * 20
+  expect Trip { ..krykkja_at_malangen, ground: :nordkapp }.daily_cost() == 5500 + 9000 + 110 * 20
   expect Trip { ..krykkja_at_malangen, ground: :fugloy, net: :seine }.daily_cost() == 5500 + 4000
 }
 
