@@ -110,7 +110,6 @@ pub fn Books.fish_week(edit self, plan: Plan, week: Week, sea: Sea) -> List<Haul
 
   claim are_as_planned(result, plan, week)
   claim every haul in result { haul.is_from(sea) }
-
   claim keep_to_closures(result, old self)
 
   // Nobody fishes a closed ground, and nobody loses a day on one that stays open.
@@ -140,13 +139,14 @@ pub fn Books.fish_week(edit self, plan: Plan, week: Week, sea: Sea) -> List<Haul
     }
 
     spec before = fleet
-    spec morning = self
     prove every species: Species {
       caught_before(day, fleet, species) == fleet.sum(haul => haul.weight(species))
     }
 
     prove every ground: Ground { was_open(ground, day, fleet, old self) == @is_open(ground) }
     @fish_day(edit fleet, sea)
+
+    // Today's fishing doesn't change what had been caught by any morning so far.
     prove every past in 0..=day {
       every species: Species {
         caught_before(past, fleet, species) == caught_before(past, before, species)
@@ -225,19 +225,4 @@ fn Books.enter_day(edit self, haul: Haul) {
 
   for species in Species.all { @weights[Int(species)] += haul.daily_catch(species) }
   @earnings[Int(haul.trip.boat)] += haul.daily_earnings()
-}
-
-pub proof fn same_books(a: Books, b: Books) {
-  require every species: Species { a.caught(species) == b.caught(species) }
-  require every boat: Boat { a.earned(boat) == b.earned(boat) }
-
-  claim a == b
-
-  prove every i in 0..species_count { a.weights[i] == b.weights[i] } by {
-    prove a.caught(Species.all[i]) == b.caught(Species.all[i])
-  }
-
-  prove every i in 0..boat_count { a.earnings[i] == b.earnings[i] } by {
-    prove a.earned(Boat.all[i]) == b.earned(Boat.all[i])
-  }
 }

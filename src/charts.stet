@@ -131,21 +131,8 @@ fn narrowed(stock: Bounds, usual: UsualCatch, luck: Bounds, caught: Size) -> Bou
   }
 
   var low = stock.low, high = stock.high
-  while low < high and daily_catch(usual, low, luck.high) < caught {
-    invariant every real: Percent {
-      if stock.has(real) and could_give(real, usual, luck, caught) { low <= real }
-    }
-
-    low += 1
-  }
-
-  while low < high and daily_catch(usual, high, luck.low) > caught {
-    invariant every real: Percent {
-      if stock.has(real) and could_give(real, usual, luck, caught) { real <= high }
-    }
-
-    high -= 1
-  }
+  while low < high and daily_catch(usual, low, luck.high) < caught { low += 1 }
+  while low < high and daily_catch(usual, high, luck.low) > caught { high -= 1 }
 
   Bounds { low, high }
 }
@@ -201,6 +188,7 @@ pub fn Chart.worth(self, trip: Trip) -> Int {
   trip.daily_earnings(species => @daily_guess(trip, species)) / @daily_guess(trip, :redfish)
 }
 
+// A chart holds nothing but which stocks are still possible.
 pub proof fn same_chart(a: Chart, b: Chart) {
   require every ground: Ground {
     every species: Species {
@@ -214,16 +202,5 @@ pub proof fn same_chart(a: Chart, b: Chart) {
 
   prove every ground: Ground {
     every species: Species { a.stock(ground, species) == b.stock(ground, species) }
-  } by {
-    x = a.stock(ground, species)
-    y = b.stock(ground, species)
-    prove x.has(x.low) and x.has(x.high) and y.has(y.low) and y.has(y.high)
-    prove y.has(x.low) and y.has(x.high) and x.has(y.low) and x.has(y.high)
-  }
-
-  prove every i in 0..ground_count { a.stocks[i] == b.stocks[i] } by {
-    prove every j in 0..species_count { a.stocks[i][j] == b.stocks[i][j] } by {
-      prove a.stock(Ground.all[i], Species.all[j]) == b.stock(Ground.all[i], Species.all[j])
-    }
   }
 }

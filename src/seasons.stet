@@ -134,15 +134,6 @@ pub proof fn outlook_ignores_the_sea(a: Season, b: Season) {
   prove every species: Species { a.books.caught(species) == b.books.caught(species) }
   prove every boat: Boat { a.books.earned(boat) == b.books.earned(boat) }
 
-  accounts.same_books(a.books, b.books)
-  prove every ground: Ground {
-    every species: Species {
-      every stock: Percent {
-        a.chart.stock(ground, species).has(stock) == b.chart.stock(ground, species).has(stock)
-      }
-    }
-  }
-
   charts.same_chart(a.chart, b.chart)
 }
 
