@@ -1,4 +1,4 @@
-import ./fishery { Net }
+import ./fishery { Ground, Net }
 import ./plans { Order }
 import ./seasons { Season, SeasonNumber }
 
@@ -92,6 +92,27 @@ test "each boat's earnings and each species' catch end in their ranges about as 
 
   for hits in boat_hits { expect 160 <= hits <= 196 }
   for hits in species_hits { expect 160 <= hits <= 196 }
+}
+
+test "a fleet that's spread over five grounds can trust its ranges after two weeks" {
+  grounds: List<Ground> = [:rost, :nordkapp, :malangen, :vestfjord, :egga]
+  var plan = Plan.habitual(), hits = 0
+  for week in 0..week_count {
+    for boat in Boat.all {
+      plan.set(week, boat, Order { ground: grounds[Int(boat)], net: :seine })
+    }
+  }
+
+  for seed in 1..=200 {
+    var season = Season.new(seed)
+    season.revise(plan)
+    for _ in 0..2 { _ = season.play_week() }
+    range = season.outlook().range_of(books => books.earned(:havorn))
+    season.play_to_end()
+    if range.low <= season.books.earned(:havorn) <= range.high { hits += 1 }
+  }
+
+  expect 160 <= hits <= 196
 }
 
 test "no season's sea comes from the seed of the imagined ones" {
