@@ -115,6 +115,55 @@ test "a fleet that's spread over five grounds can trust its ranges after two wee
   expect 160 <= hits <= 196
 }
 
+// Each boat keeps to one ground and one net. There are no trawls, which would end the season early.
+fn steady_plan(edit rng: random.Rng) -> Plan {
+  var plan = Plan.habitual()
+  for boat in Boat.all {
+    net: Net = if rng.below(4) == 0 { :gillnet } else { :seine }
+    order = Order { ground: Ground.all[rng.below(6)], net }
+    for week in 0..week_count { plan.set(week, boat, order) }
+  }
+
+  plan
+}
+
+// Every figure that the planner projects: the score, each boat's earnings and each species' catch.
+fn figures_of(books: Books) -> List<Int> {
+  Boat.all.map(boat => books.earned(boat))
+    + Species.all.map(species => books.caught(species))
+    + [books.score()]
+}
+
+data Tally { under_low: Int = 0, under_middle: Int = 0, over_middle: Int = 0, over_high: Int = 0 }
+
+// If the imagined seas are as likely as the real one, the real figure is like one more of theirs.
+// It's then under the range one time in twenty, over it as often, and as often under the middle as
+// over it. The limits are over four standard deviations from that.
+test "projections lean neither way, whatever the plan and however much has been learned" {
+  set_time_limit(120s)
+  weeks_played = each(1, 2, 3, 5, 7)
+  var rng = random.new(-weeks_played), tallies = [Tally {}; 10]
+  for seed in 1..=800 {
+    var season = Season.new(seed)
+    season.revise(steady_plan(edit rng))
+    for _ in 0..weeks_played { _ = season.play_week() }
+    imagined = season.outlook().futures.map(future => figures_of(future.books))
+    season.play_to_end()
+    for at, real in figures_of(season.books) {
+      range = likely_range(imagined.map(figures => figures[at]))
+      if real < range.low { tallies[at].under_low += 1 }
+      if real < range.middle { tallies[at].under_middle += 1 }
+      if real > range.middle { tallies[at].over_middle += 1 }
+      if real > range.high { tallies[at].over_high += 1 }
+    }
+  }
+
+  for tally in tallies {
+    expect tally.under_low <= 66 and tally.over_high <= 66
+    expect (tally.under_middle - tally.over_middle).abs() <= 120
+  }
+}
+
 test "no season's sea comes from the seed of the imagined ones" {
   expect SeasonNumber.of(imagination_seed) is none
 }
