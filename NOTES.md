@@ -21,6 +21,7 @@
 - An order for a closed ground is allowed. The boat lies in port, and learns nothing.
 - Once every ground is closed, the season ends at once.
 - One trip's forecast covers all that it could catch in six days. The season's ranges and odds come from 100 imagined seas, and a range leaves out the four lowest and four highest.
+- Of the stocks that the hauls leave possible, the imagined seas have the poorer ones more often, since those are likelier to have given the same hauls. A ground's Worth is a rougher guess, which takes each stock to be in the middle of its estimate.
 - The first plan has every boat on its home ground with its usual net, and nearly always runs out of redfish.
 - Undo goes back no further than the last week played.
 - A score of 950,000 kroner is called a good season, and 1,150,000 a great one.

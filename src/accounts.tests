@@ -5,7 +5,7 @@ import ./seas
 
 fn sea_of(seed: Int) -> Sea {
   var rng = random.new(seed)
-  Sea.draw(edit rng, (_, species) => seas.stock_bounds(species))
+  Sea.draw(edit rng, (_, species) => seas.Estimate { bounds: seas.stock_bounds(species) })
 }
 
 fn with_left(species: Species, left: Int) -> Books {

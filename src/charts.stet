@@ -1,17 +1,22 @@
 // What the fleet has learned about the stocks. For each species on each ground, it keeps the lowest
-// and highest stock that could have given all the hauls so far.
+// and highest stock that could have given all the hauls so far, and it counts those hauls.
 import ./fishery { Ground, Percent, Species, ground_count, species_count }
 import ./hauls { Haul, days_per_week }
-import ./seas { Bounds, Sea, luck_bounds, stock_bounds }
+import ./seas { Bounds, Estimate, Sea, luck_bounds, stock_bounds }
 import ./trips { Trip, UsualCatch, daily_catch }
 
-pub type Chart { stocks: [[Bounds; species_count]; ground_count] }
+pub type Chart {
+  stocks: [[Bounds; species_count]; ground_count],
+  haul_counts: [Size; ground_count] = [0; ground_count],
+}
 
 // At first, the fleet knows only each ground's reputation.
 pub fn Chart.new() -> Chart {
   claim every ground: Ground {
     every species: Species { result.stock(ground, species) == stock_bounds(species) }
   }
+
+  claim every ground: Ground { result.haul_count(ground) == 0 }
 
   var unknown = [Bounds { low: 0, high: 0 }; species_count]
   for species in Species.all { unknown[Int(species)] = stock_bounds(species) }
@@ -20,6 +25,13 @@ pub fn Chart.new() -> Chart {
 
 pub fn Chart.stock(self, ground: Ground, species: Species) -> Bounds {
   @stocks[Int(ground)][Int(species)]
+}
+
+// How many hauls have been fished on the ground.
+pub fn Chart.haul_count(self, ground: Ground) -> Size { @haul_counts[Int(ground)] }
+
+pub fn Chart.estimate(self, ground: Ground, species: Species) -> Estimate {
+  Estimate { bounds: @stock(ground, species), haul_count: @haul_count(ground) }
 }
 
 pub spec fn Chart.allows(self, sea: Sea) -> Bool {
@@ -66,8 +78,17 @@ pub spec fn Chart.is_learned_from(self, before: Chart, hauls: [Haul]) -> Bool {
   }
 }
 
+// How many of the hauls were fished on this ground, for a day or more.
+pub spec fn count_fished(hauls: [Haul], ground: Ground) -> Int {
+  hauls.count(haul => haul.days > 0 and haul.trip.ground == ground)
+}
+
 pub fn Chart.learn(edit self, haul: Haul) {
   claim @is_within(old self)
+  claim every ground: Ground {
+    @haul_count(ground) == (old self).haul_count(ground) + count_fished([haul], ground)
+  }
+
   claim every sea: Sea {
     if (old self).allows(sea) and haul.is_from(sea) { @allows(sea) }
   }
@@ -81,6 +102,7 @@ pub fn Chart.learn(edit self, haul: Haul) {
 
   if haul.days == 0 { return }
   for species in Species.all { @learn_of(species, haul) }
+  @haul_counts[Int(haul.trip.ground)] += 1
 }
 
 fn Chart.learn_of(edit self, species: Species, haul: Haul) {
@@ -188,8 +210,9 @@ pub fn Chart.worth(self, trip: Trip) -> Int {
   trip.daily_earnings(species => @daily_guess(trip, species)) / @daily_guess(trip, :redfish)
 }
 
-// A chart holds nothing but which stocks are still possible.
+// A chart holds nothing but which stocks are still possible, and how many hauls have shown that.
 pub proof fn same_chart(a: Chart, b: Chart) {
+  require every ground: Ground { a.haul_count(ground) == b.haul_count(ground) }
   require every ground: Ground {
     every species: Species {
       every stock: Percent {

@@ -5,7 +5,7 @@ const trawl_at_egga = Trip { week: 0, boat: :krykkja, ground: :egga, net: :trawl
 
 fn sea_of(seed: Int) -> Sea {
   var rng = random.new(seed)
-  Sea.draw(edit rng, (_, species) => stock_bounds(species))
+  Sea.draw(edit rng, (_, species) => Estimate { bounds: stock_bounds(species) })
 }
 
 fn fished(trip: Trip, sea: Sea, days: Int = 1) -> Haul {

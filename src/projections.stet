@@ -34,7 +34,7 @@ data Future {
 pub fn project(plan: Plan, weeks_played: Size, books: Books, chart: Chart) -> Outlook {
   var rng = random.new(imagination_seed), futures = List<Future>()
   for _ in 0..sea_count {
-    sea = Sea.draw(edit rng, (ground, species) => chart.stock(ground, species))
+    sea = Sea.draw(edit rng, (ground, species) => chart.estimate(ground, species))
     futures.push(play_out(plan, weeks_played, books, sea))
   }
 

@@ -186,7 +186,7 @@ test "a projection agrees with a plain replay of the weeks ahead" (
 
   var rng = random.new(0), seas = List<Sea>(), all_books = List.filled(100, season.books)
   for _ in 0..100 {
-    seas.push(Sea.draw(edit rng, (ground, species) => season.chart.stock(ground, species)))
+    seas.push(Sea.draw(edit rng, (ground, species) => season.chart.estimate(ground, species)))
   }
 
   for week in weeks_played..8 {

@@ -20,6 +20,9 @@ pub fn stock_bounds(species: Species) -> Bounds { around_usual(species.stock_spr
 
 pub fn luck_bounds(species: Species) -> Bounds { around_usual(species.luck_spread) }
 
+// What's known of one stock: what it could still be, and how many hauls have shown that.
+pub data Estimate { bounds: Bounds, haul_count: Size = 0 }
+
 type PerSpecies = [Percent; species_count]
 
 // Luck is drawn ahead for every boat and week, so changing one order doesn't reroll the others.
@@ -32,10 +35,12 @@ pub type Sea { stocks: [PerSpecies; ground_count], lucks: [[PerSpecies; boat_cou
     }
   }
 
-// Draws a sea in which each stock is within the bounds that `known` gives for it.
-pub fn Sea.draw(edit rng: Rng, known: fn(Ground, Species) -> Bounds) -> Sea {
+// Draws a sea that fits what's `known` of each stock.
+pub fn Sea.draw(edit rng: Rng, known: fn(Ground, Species) -> Estimate) -> Sea {
   claim every ground: Ground {
-    every species: Species { known(ground, species).has(result.stock(ground, species)) }
+    every species: Species {
+      known(ground, species).bounds.has(result.stock(ground, species))
+    }
   }
 
   var sea = Sea {
@@ -45,7 +50,7 @@ pub fn Sea.draw(edit rng: Rng, known: fn(Ground, Species) -> Bounds) -> Sea {
 
   for species in Species.all {
     for ground in Ground.all {
-      sea.stocks[Int(ground)][Int(species)] = pick(edit rng, known(ground, species))
+      sea.stocks[Int(ground)][Int(species)] = pick_stock(edit rng, known(ground, species))
     }
 
     for week in 0..week_count {
@@ -59,6 +64,24 @@ pub fn Sea.draw(edit rng: Rng, known: fn(Ground, Species) -> Bounds) -> Sea {
 }
 
 fn pick(edit rng: Rng, bounds: Bounds) -> Percent { rng.between(bounds.low, bounds.high) }
+
+// The stocks that hauls leave possible aren't equally likely. Luck multiplies a stock, so one
+// that's twice as rich spreads its catches twice as wide, and is half as likely to give the catch
+// that was seen. So for each haul, a stock keeps its place with a chance of `bounds.low` in
+// `stock`.
+fn pick_stock(edit rng: Rng, estimate: Estimate) -> Percent {
+  claim estimate.bounds.has(result)
+
+  Estimate { bounds, haul_count } = estimate
+  loop {
+    stock = pick(edit rng, bounds)
+    if stock == bounds.low { return stock }
+
+    var passed = 0
+    while passed < haul_count and rng.below(stock) < bounds.low { passed += 1 }
+    if passed == haul_count { return stock }
+  }
+}
 
 pub fn Sea.stock(self, ground: Ground, species: Species) -> Percent {
   @stocks[Int(ground)][Int(species)]

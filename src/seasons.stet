@@ -1,12 +1,12 @@
 // One season, from the first plan to the final score. The real sea is private to this module.
 import random
 import ./accounts { Books, are_as_planned, keep_to_closures }
-import ./charts { Chart, leaves_possible }
+import ./charts { Chart, count_fished, leaves_possible }
 import ./fishery { Boat, Ground, Percent, Species, Week, week_count }
 import ./hauls { Haul }
 import ./plans { Plan }
 import ./projections { Outlook, project }
-import ./seas { Sea, stock_bounds }
+import ./seas { Estimate, Sea, stock_bounds }
 
 // What a boat has to earn in a season for its crew to live on.
 pub const living = 750_000
@@ -37,6 +37,9 @@ pub type Season {
           })
       }
     }
+  }
+  claim every ground: Ground {
+    @chart.haul_count(ground) == @reports.sum(report => count_fished(report.hauls, ground))
   }
   // The allowances are charged for all the fish in the reports, and for nothing else.
   claim every species: Species {
@@ -96,7 +99,7 @@ pub data AlreadyPlayed { week: Week }
 
 pub fn Season.new(number: SeasonNumber) -> Season {
   var rng = random.new(number)
-  sea = Sea.draw(edit rng, (_, species) => stock_bounds(species))
+  sea = Sea.draw(edit rng, (_, species) => Estimate { bounds: stock_bounds(species) })
   Season { number, sea, plan: Plan.habitual(), books: Books.new(), chart: Chart.new(), reports: [] }
 }
 
@@ -107,9 +110,7 @@ pub fn Season.is_over(self) -> Bool { @next_week() is none }
 
 pub fn Season.is_played(self, week: Week) -> Bool { week < @reports.size }
 
-pub fn Season.has_fished(self, ground: Ground) -> Bool {
-  @reports.any(report => report.hauls.any(haul => haul.trip.ground == ground and haul.days > 0))
-}
+pub fn Season.has_fished(self, ground: Ground) -> Bool { @chart.haul_count(ground) > 0 }
 
 pub fn Season.is_won(self) -> Bool {
   claim result
@@ -165,6 +166,10 @@ pub fn Season.play_week(edit self) -> Week {
   hauls = @books.fish_week(@plan, week, @sea)
   for at, haul in hauls {
     invariant @chart.allows(@sea) and @chart.is_learned_from(chart_before, hauls[..at])
+    invariant every ground: Ground {
+      @chart.haul_count(ground)
+        == chart_before.haul_count(ground) + count_fished(hauls[..at], ground)
+    }
 
     @chart.learn(haul)
   }
