@@ -115,6 +115,27 @@ test "a fleet that's spread over five grounds can trust its ranges after two wee
   expect 160 <= hits <= 196
 }
 
+test "the first week's range for the redfish can be trusted" {
+  grounds: List<Ground> = [:nordkapp, :vestfjord, :vestfjord, :nordkapp, :fugloy]
+  nets: List<Net> = [:gillnet, :gillnet, :seine, :seine, :gillnet]
+  var plan = Plan.habitual(), hits = 0
+  for week in 0..week_count {
+    for at, boat in Boat.all {
+      plan.set(week, boat, Order { ground: grounds[at], net: nets[at] })
+    }
+  }
+
+  range = project(plan, 0, Books.new(), Chart.new()).range_of(books => books.caught(:redfish))
+  for seed in 1..=3000 {
+    var season = Season.new(seed)
+    season.revise(plan)
+    season.play_to_end()
+    if range.low <= season.books.caught(:redfish) <= range.high { hits += 1 }
+  }
+
+  expect 2400 <= hits <= 2940
+}
+
 // Each boat keeps to one ground and one net. There are no trawls, which would end the season early.
 fn steady_plan(edit rng: random.Rng) -> Plan {
   var plan = Plan.habitual()
