@@ -185,6 +185,27 @@ test "projections lean neither way, whatever the plan and however much has been 
   }
 }
 
+// Every season starts with the same imagined seas, so a flaw in them doesn't even out over seasons,
+// and each plan has to be judged by itself.
+test "before any haul, each range of each plan holds about nine real seasons in ten" {
+  set_time_limit(120s)
+  seas = List.filled_by(2000, at => {
+    var rng = random.new(at + 1)
+    Sea.draw(edit rng, (ground, species) => Chart.new().estimate(ground, species))
+  })
+
+  var rng = random.new(-1)
+  for _ in 0..60 {
+    plan = steady_plan(edit rng)
+    outlook = project(plan, 0, Books.new(), Chart.new())
+    real = seas.map(sea => figures_of(play_out(plan, 0, Books.new(), sea).books))
+    for at in 0..10 {
+      range = outlook.range_of(books => figures_of(books)[at])
+      expect real.count(figures => range.low <= figures[at] <= range.high) >= 1680
+    }
+  }
+}
+
 test "no season's sea comes from the seed of the imagined ones" {
   expect SeasonNumber.of(imagination_seed) is none
 }
