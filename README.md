@@ -48,7 +48,7 @@ These hold for every season and every plan.
 
 ## What's only tested
 - The sums for a trip's catch and costs, a trip's worth, and that its forecast is no wider than it has to be.
-- That a projection is the plan played out in 100 seas drawn from the estimates, and that about nine seasons in ten end inside its ranges, for the score, each boat and each species.
+- That a projection is the plan played out in 500 seas drawn from the estimates, and that about nine seasons in ten end inside its ranges, for the score, each boat and each species.
 - That careless plans lose, and that a careful planner who sees only what you do wins most seasons.
 - The screens. src/figures.tests reads the figures off the planner, the report and the result, for sample seasons and generated plans, and compares them with the hauls, the estimates and the projection. Of the colors, it checks those of the odds in the planner's score, table and allowances, of a ground's worth, and of the verdict.
 - The keys, including undo, which src/keys.tests compares with a plain model. test/run.stet plays a whole season in the built program.

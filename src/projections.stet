@@ -7,18 +7,19 @@ import ./fishery { Boat, Species, Week, boat_count, species_count, week_count }
 import ./plans { Plan }
 import ./seas { Sea }
 
-// With a hundred seas, a count of them is also a percentage.
-const sea_count = 100
+// Every season starts with the same seas, so there have to be enough that no plan finds a flaw in
+// them.
+const sea_count = 500
 
 // A range leaves out this many outcomes at each end, so about nine seasons in ten fall inside it.
-const outliers = 4
+const outliers = 24
 
 // The seed never changes, so a projection moves only when the plan or the chart does.
 const imagination_seed = 0
 
 pub data Range { low: Int, middle: Int, high: Int }
 
-// The chance of something, in percent.
+// The chance of something, in percent, rounded down.
 pub type Odds = Int where 0 <= it <= 100
 
 // Each figure is for the end of the season, and includes the weeks that have been played.
@@ -59,18 +60,20 @@ pub fn Outlook.range_of(self, measure: fn(Books) -> Int) -> Range {
 }
 
 pub fn Outlook.odds_of(self, happens: fn(Books) -> Bool) -> Odds {
-  @futures.count(future => happens(future.books))
+  odds(@futures.count(future => happens(future.books)))
 }
 
 // The chance that a closed ground costs this boat a day or more, in a week that's still ahead.
 pub fn Outlook.odds_of_closure(self, week: Week, boat: Boat) -> Odds {
-  @futures.count(future => future.is_cut_short[week][Int(boat)])
+  odds(@futures.count(future => future.is_cut_short[week][Int(boat)]))
 }
 
 // What's left after a week that's still ahead.
 pub fn Outlook.redfish_left(self, week: Week) -> Range {
   likely_range(@futures.map(future => future.redfish_left[week]))
 }
+
+fn odds(count: Size) -> Odds { 100 * count / sea_count }
 
 fn likely_range(take outcomes: List<Int>) -> Range {
   require outcomes.size == sea_count

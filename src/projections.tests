@@ -13,8 +13,9 @@ fn all_at_home_with(net: Net) -> Plan {
 
 fn width(range: Range) -> Int { range.high - range.low }
 
-test "a range leaves out the four lowest and the four highest outcomes" {
-  expect likely_range(List.filled_by(100, i => 100 - i)) == Range { low: 5, middle: 51, high: 96 }
+test "a range leaves out the 24 lowest and the 24 highest outcomes" {
+  expect likely_range(List.filled_by(500, i => 500 - i))
+    == Range { low: 25, middle: 251, high: 476 }
 }
 
 test "every season starts with the same projection, whatever its sea" (seed: SeasonNumber) {
@@ -212,10 +213,10 @@ test "no season's sea comes from the seed of the imagined ones" {
 
 fn plain_range(outcomes: [Int]) -> Range {
   sorted = outcomes.sorted()
-  Range { low: sorted[4], middle: sorted[50], high: sorted[95] }
+  Range { low: sorted[24], middle: sorted[250], high: sorted[475] }
 }
 
-// This plays the hundred seas side by side, and works out each week's figures as it goes.
+// This plays the 500 seas side by side, and works out each week's figures as it goes.
 test "a projection agrees with a plain replay of the weeks ahead" (
   seed: SeasonNumber,
   plan: Plan,
@@ -226,8 +227,8 @@ test "a projection agrees with a plain replay of the weeks ahead" (
   for _ in 0..weeks_played { _ = season.play_week() }
   outlook = season.outlook()
 
-  var rng = random.new(0), seas = List<Sea>(), all_books = List.filled(100, season.books)
-  for _ in 0..100 {
+  var rng = random.new(0), seas = List<Sea>(), all_books = List.filled(500, season.books)
+  for _ in 0..500 {
     seas.push(Sea.draw(edit rng, (ground, species) => season.chart.estimate(ground, species)))
   }
 
@@ -240,7 +241,7 @@ test "a projection agrees with a plain replay of the weeks ahead" (
     }
 
     for boat in Boat.all {
-      expect outlook.odds_of_closure(week, boat) == cut_short.count(each => each == boat)
+      expect outlook.odds_of_closure(week, boat) == cut_short.count(each => each == boat) / 5
     }
 
     expect outlook.redfish_left(week)
@@ -251,6 +252,6 @@ test "a projection agrees with a plain replay of the weeks ahead" (
     earnings = all_books.map(books => books.earned(boat))
     expect outlook.range_of(books => books.earned(boat)) == plain_range(earnings)
     expect outlook.odds_of(books => books.earned(boat) >= 300_000)
-      == earnings.count(earned => earned >= 300_000)
+      == earnings.count(earned => earned >= 300_000) / 5
   }
 }
