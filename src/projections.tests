@@ -1,4 +1,5 @@
 import ./fishery { Ground, Net }
+import ./help_page
 import ./plans { Order }
 import ./seasons { Season, SeasonNumber }
 
@@ -44,6 +45,21 @@ test "what the hauls teach narrows the projection of the weeks ahead" {
   _ = season.play_week()
   unlearned = project(plan, 1, season.books, Chart.new()).range_of(books => books.caught(:redfish))
   expect width(season.outlook().range_of(books => books.caught(:redfish))) < width(unlearned)
+}
+
+test "a haul can widen the season's range, and the help doesn't promise otherwise" {
+  var season = Season.new(57)
+  season.revise(Plan {
+    weeks: [[Order { ground: :vestfjord, net: :gillnet }; boat_count]; week_count],
+  })
+
+  _ = season.play_week()
+  before = season.outlook().range_of(books => books.score())
+  _ = season.play_week()
+  expect width(season.outlook().range_of(books => books.score())) > width(before)
+
+  help = help_page.draw().text().words().list().join(" ")
+  expect not help.contains("ranges. Each real haul narrows them")
 }
 
 test "when the season is over, the projection is the result" (seed: SeasonNumber, plan: Plan) {
