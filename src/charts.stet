@@ -199,6 +199,19 @@ pub fn Chart.earnings_range(self, trip: Trip) -> (Int, Int) {
   (least * days_per_week, most * days_per_week)
 }
 
+// As the estimates narrow, no trip's forecast ever widens, at either end.
+pub proof fn forecasts_narrow(now: Chart, earlier: Chart, trip: Trip) {
+  require now.is_within(earlier)
+
+  claim every species: Species {
+    earlier.weight_range(trip, species).0 <= now.weight_range(trip, species).0
+      and now.weight_range(trip, species).1 <= earlier.weight_range(trip, species).1
+  }
+
+  claim earlier.earnings_range(trip).0 <= now.earnings_range(trip).0
+  claim now.earnings_range(trip).1 <= earlier.earnings_range(trip).1
+}
+
 // A day's catch with even luck, if the stock is in the middle of its bounds.
 pub fn Chart.daily_guess(self, trip: Trip, species: Species) -> Size {
   stock = @stock(trip.ground, species)
