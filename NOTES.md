@@ -20,7 +20,7 @@
 - Each ground has a best week for cod, haddock and saithe, and each other boat of the fleet on a ground takes 12% off the catch of those. Neither changes the catch of redfish.
 - An order for a closed ground is allowed. The boat lies in port, and learns nothing.
 - Once every ground is closed, the season ends at once.
-- One trip's forecast covers all that it could catch in six days. The season's ranges and odds come from 500 imagined seas, and a range leaves out the 24 lowest and 24 highest.
+- One trip's forecast covers all that it could catch in six days. The season's ranges and odds come from 500 imagined seas, and a range leaves out the 24 lowest and 24 highest. They suppose that you keep to the plan, and a haul can widen them.
 - Of the stocks that the hauls leave possible, the imagined seas have the poorer ones more often, since those are likelier to have given the same hauls. A ground's Worth is a rougher guess, which takes each stock to be in the middle of its estimate.
 - The first plan has every boat on its home ground with its usual net, and nearly always runs out of redfish.
 - Undo goes back no further than the last week played.

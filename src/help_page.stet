@@ -12,8 +12,8 @@ const story = """
   species found there has none left. Redfish is scarce, and it's on every ground.
 
   The table starts as the skippers would have it, which ends badly. Change it, and
-  watch the projection: nine seasons in ten end inside its ranges. Each real haul
-  narrows them, so it pays to try a ground gently before you trawl it.
+  watch the projection: if you keep to the plan, each range holds 9 times in 10.
+  Hauls narrow a ground's forecast, so it pays to try it gently before you trawl.
   """
 
 const keys: [(Str, Str)] = [
