@@ -37,13 +37,13 @@ These hold for every season and every plan.
 - **Closures.** A boat that was to sail fishes on a day just when every species on its ground had allowance left that morning. A species whose allowance is gone isn't caught again, and none is overfished by as much as the fleet's catch of one day. Enter plays one week, and plays the rest too just when that leaves every ground closed.
 - **Earnings.** Each boat has earned what its own fish sold for, less its costs for the days that it fished. The score is the poorest boat's earnings, and a season is won just when it's over and every boat has made a living.
 - **The estimates** are just the stocks that could have given every haul fished so far, with luck anywhere between its worst and its best. They never widen, and never rule out the real stocks.
-- **Projections.** Two fleets with the same plan and the same hauls have the same estimates and get the same projection, however their real seas differ. The projection that the screens are given is never out of date.
+- **Projections.** Two fleets with the same plan and the same hauls have the same estimates and get the same projection, however their real seas differ. The projection that the screens are given is never out of date, and drawing a page never looks into the real sea.
 - **One trip's forecast** covers what it catches and earns, if it fishes all six days.
 - **Played weeks.** A new plan is accepted just when it leaves them alone. No action in a season, including undo, changes their orders or their reports.
 
 ### Where the proofs stop
 - They take the tables in src/fishery.stet, and the sums for a day's catch and a day's costs, as given.
-- They end before the screens and the keys. A screen can't read the real sea, but it could play a copy of the season, and a key could start the season again. Only tests say that none does.
+- They end before the keys, and the figures on the screens. A key could play a copy of the season to peek, or start the season again. Only tests say that none does.
 - They're about calls that return, and don't rule out a panic. Indexes, overflow, and that undo never meets a plan from before the last week played, are checked as the program runs.
 
 ## What's only tested

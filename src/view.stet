@@ -8,6 +8,7 @@ import ./help_page
 import ./look { columns, rows, strong }
 import ./planner_page
 import ./result_page
+import ./seas { Sea }
 import ./seasons { SeasonNumber }
 
 // This runs again after every key, so the state may only change inside a handler.
@@ -82,6 +83,9 @@ fn is_either_pressed(key: Key, letter: Char) -> Bool {
 }
 
 fn draw_centered(edit screen: Frame, state: App) {
+  // No page looks into any sea, so none can peek at the real one by playing a copy of the season.
+  claim Sea.stock never called and Sea.luck never called
+
   page = match state.page {
     :planner => planner_page.draw(state, is_roomy: screen.rows >= planner_page.roomy_rows)
     :haul(week) => haul_report.draw_page(week, state.season.reports[week], state.season.chart)
