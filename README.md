@@ -39,11 +39,11 @@ These hold for every season and every plan.
 - **The estimates** are just the stocks that could have given every haul fished so far, with luck anywhere between its worst and its best. They never widen, and never rule out the real stocks.
 - **Projections.** Two fleets with the same plan and the same hauls have the same estimates and get the same projection, however their real seas differ. The projection that the screens are given is never out of date, and drawing a page never looks into the real sea.
 - **One trip's forecast** covers what it catches and earns, if it fishes all six days.
-- **Played weeks.** A new plan is accepted just when it leaves them alone. No action in a season, including undo, changes their orders or their reports.
+- **Played weeks.** A new plan is accepted just when it leaves them alone. Until the season is over, no key changes their orders or their reports, or starts the season again.
 
 ### Where the proofs stop
 - They take the tables in src/fishery.stet, and the sums for a day's catch and a day's costs, as given.
-- They end before the keys, and the figures on the screens. A key could play a copy of the season to peek, or start the season again. Only tests say that none does.
+- They don't say which figures a screen shows, or which action a key takes. An action could play a copy of the season to peek, and only tests say that none does.
 - They're about calls that return, and don't rule out a panic. Indexes, overflow, and that undo never meets a plan from before the last week played, are checked as the program runs.
 
 ## What's only tested

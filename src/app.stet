@@ -23,6 +23,7 @@ pub type App {
 }
   // The projection on the screen is never out of date.
   claim @outlook == @season.outlook()
+  claim if @page is :result { @season.is_over() }
   // Nothing that the player does, not even undo, reaches back into a week that has been played.
   claim every method { @season.continues(old @season) }
 

@@ -13,6 +13,9 @@ import ./seasons { SeasonNumber }
 
 // This runs again after every key, so the state may only change inside a handler.
 pub fn show(edit state: App) {
+  // No key takes back a played week, or starts again, until the season is over.
+  claim (old state).season.is_over() or state.season.continues((old state).season)
+
   ui.with_size((width, height) => {
     if width < columns or height < rows {
       ui.text("Enlarge to {columns} by {rows}, or press q.", style: strong)
@@ -30,6 +33,8 @@ pub fn show(edit state: App) {
 }
 
 fn handle_page_keys(edit state: App) {
+  claim (old state).season.is_over() or state.season.continues((old state).season)
+
   match state.page {
     :planner => handle_planning_keys(edit state)
     :haul(_) | :help => if is_page_closed() { state.close_page() }
@@ -56,6 +61,8 @@ fn quit_dialog(edit state: App) {
 pub fn random_season_number() -> SeasonNumber { 1 + Random.below(99_999) }
 
 fn handle_planning_keys(edit state: App) {
+  claim state.season.continues((old state).season)
+
   if is_either_pressed(:left, 'h') { state.move_by(-1, 0) }
   if is_either_pressed(:right, 'l') { state.move_by(1, 0) }
   if is_either_pressed(:up, 'k') { state.move_by(0, -1) }
