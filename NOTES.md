@@ -1,9 +1,11 @@
 # Notes
 
 ## Open questions about the spec
-- **What happens to the haul that uses up an allowance?** The spec doesn't say. Here allowances are checked each morning, so the last day's catch can go over. It's counted and paid in full, and the ground is closed from the next morning.
+- **What happens to the haul that uses up an allowance?** The spec doesn't say. Here allowances are checked each morning, so the last day's catch can go over. It's counted and paid in full, and the ground is closed from the next morning. A player can use that: with five trawls on Egga, season 549 lands 8,700 kg of the 7,000 kg of redfish. Should the excess go unpaid, or the day end when the allowance does?
 - **Is the scarce species on every ground?** It "can keep the whole fleet in port", so here it is.
-- **Is a projected range a promise?** One trip's range is. The season's ranges are likely outcomes, since a range that covered every possible season would be too wide to plan by.
+- **Is a projected range a promise?** One trip's range is. The season's ranges are likely outcomes, since a range that covered every possible season would be too wide to plan by. So a season with odds of 100% can still be lost, though rarely.
+- **Should sailing have a key of its own?** Enter closes the help and each report, and it also sails. One press too many plays a week for good, and holding it plays out the season. Another key, or a question first, would prevent that.
+- **Should the target for Worth follow the season?** "The fleet must average 536" is for the whole season, and never changes. After a wasteful week the rest has to do better, so a ground can be green and still not be good enough. It could be worked out from the earnings still needed and the redfish that's left.
 
 ## Rules that must always hold
 1. Every fish caught counts against its species' allowance, wanted or not, and nothing else does.
@@ -22,6 +24,7 @@
 - Once every ground is closed, the season ends at once.
 - One trip's forecast covers all that it could catch in six days. The season's ranges and odds come from 500 imagined seas, and a range leaves out the 24 lowest and 24 highest. They suppose that you keep to the plan, and a haul can widen them.
 - Of the stocks that the hauls leave possible, the imagined seas have the poorer ones more often, since those are likelier to have given the same hauls. A ground's Worth is a rougher guess, which takes each stock to be in the middle of its estimate.
+- Weights, money and odds are rounded down on the screen, at both ends of a range. The final score is exact.
 - The first plan has every boat on its home ground with its usual net, and nearly always runs out of redfish.
 - Undo goes back no further than the last week played.
 - A score of 950,000 kroner is called a good season, and 1,150,000 a great one.

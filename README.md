@@ -34,21 +34,22 @@ It needs a terminal of 80 by 24 or more.
 These hold for every season and every plan.
 - **The hauls.** In each week played, a boat that was to sail has one haul, from the ground and with the net that the plan ordered, and a boat in port has none. A boat that was shut out has a haul with no fish in it.
 - **The allowances** are charged for every fish in the hauls, and for nothing else.
-- **Closures.** A boat that was to sail fishes on a day just when every species on its ground had allowance left that morning. A species whose allowance is gone isn't caught again, and none is overfished by as much as the fleet's catch of one day. Enter plays one week, and plays the rest too just when that leaves every ground closed.
+- **Closures.** A boat that was to sail fishes on a day just when every species on its ground had allowance left that morning. The day that uses up an allowance can go over it, by less than the fleet's catch of one day, and that species is never caught again. Sailing plays one week, and plays the rest too just when that leaves every ground closed.
 - **Earnings.** Each boat has earned what its own fish sold for, less its costs for the days that it fished. The score is the poorest boat's earnings, and a season is won just when it's over and every boat has made a living.
 - **The estimates** are just the stocks that could have given every haul fished so far, with luck anywhere between its worst and its best. They never widen, and never rule out the real stocks.
 - **Projections.** Two fleets with the same plan and the same hauls have the same estimates and get the same projection, however their real seas differ. The projection that the screens are given is never out of date, and drawing a page never looks into the real sea.
-- **One trip's forecast** covers what it catches and earns, if it fishes all six days.
+- **One trip's forecast** covers what it catches and earns, if it fishes all six days. No haul widens it.
 - **Played weeks.** A new plan is accepted just when it leaves them alone. Until the season is over, no key changes their orders or their reports, or starts the season again.
 
 ### Where the proofs stop
-- They take the tables in src/fishery.stet, and the sums for a day's catch and a day's costs, as given.
+- They take the tables in src/fishery.stet, the 750,000 kroner of a living, and the sums for a day's catch and a day's costs, as given.
+- They say what a projection depends on, and not that it's any good.
 - They don't say which figures a screen shows, or which action a key takes. An action could play a copy of the season to peek, and only tests say that none does.
 - They're about calls that return, and don't rule out a panic. Indexes, overflow, and that undo never meets a plan from before the last week played, are checked as the program runs.
 
 ## What's only tested
 - The sums for a trip's catch and costs, a trip's worth, and that its forecast is no wider than it has to be.
-- That a projection is the plan played out in 500 seas drawn from the estimates, and that about nine seasons in ten end inside its ranges, for the score, each boat and each species.
+- That a projection is the plan played out in 500 seas drawn from the estimates. If you keep to the plan, each of its ranges holds in about nine seasons in ten, for the score, each boat and each species, and leans neither high nor low.
 - That careless plans lose, and that a careful planner who sees only what you do wins most seasons.
 - The screens. src/figures.tests reads the figures off the planner, the report and the result, for sample seasons and generated plans, and compares them with the hauls, the estimates and the projection. Of the colors, it checks those of the odds in the planner's score, table and allowances, of a ground's worth, and of the verdict.
 - The keys, including undo, which src/keys.tests compares with a plain model. test/run.stet plays a whole season in the built program.
