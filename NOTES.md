@@ -1,9 +1,6 @@
 # Notes
 
 ## Open questions about the spec
-- **What happens to the haul that uses up an allowance?** The spec doesn't say. Here allowances are checked each morning, so the last day's catch can go over. It's counted and paid in full, and the ground is closed from the next morning. A player can use that: with five trawls on Egga, season 549 lands 8,700 kg of the 7,000 kg of redfish. Should the excess go unpaid, or the day end when the allowance does?
-- **Is the scarce species on every ground?** It "can keep the whole fleet in port", so here it is.
-- **Is a projected range a promise?** One trip's range is. The season's ranges are likely outcomes, since a range that covered every possible season would be too wide to plan by. So a season with odds of 100% can still be lost, though rarely.
 - **Should sailing have a key of its own?** Enter closes the help and each report, and it also sails. One press too many plays a week for good, and holding it plays out the season. Another key, or a question first, would prevent that.
 - **Should the target for Worth follow the season?** "The fleet must average 536" is for the whole season, and never changes. After a wasteful week the rest has to do better, so a ground can be green and still not be good enough. It could be worked out from the earnings still needed and the redfish that's left.
 
@@ -17,13 +14,17 @@
 
 ## Other rules
 - A week has six fishing days. A boat pays its costs only for the days that it fishes, so port is free. A trip can lose money.
+- Allowances are checked each morning, so the last day's catch may go over one. It's counted, and paid in full.
+- Redfish is on every ground, so the whole fleet stays in port once it's used up.
 - Costs grow with the boat, the net and the distance from the boat's home ground. Any boat can use any net on any ground.
 - The stocks stay the same all season, and fishing doesn't thin them. A trip's luck is the same on each of its days.
 - Each ground has a best week for cod, haddock and saithe, and each other boat of the fleet on a ground takes 12% off the catch of those. Neither changes the catch of redfish.
 - An order for a closed ground is allowed. The boat lies in port, and learns nothing.
 - Once every ground is closed, the season ends at once.
 - One trip's forecast covers all that it could catch in six days. The season's ranges and odds come from 500 imagined seas, and a range leaves out the 24 lowest and 24 highest. They suppose that you keep to the plan, and a haul can widen them.
-- Of the stocks that the hauls leave possible, the imagined seas have the poorer ones more often, since those are likelier to have given the same hauls. A ground's Worth is a rougher guess, which takes each stock to be in the middle of its estimate.
+- A season's ranges and odds are likely, and not promised.
+- Of the stocks that the hauls leave possible, the imagined seas have the poorer ones more often, since those are likelier to have given the same hauls.
+- A ground's Worth takes each stock at the middle of its estimate.
 - Weights, money and odds are rounded down on the screen, at both ends of a range. The final score is exact.
 - The first plan has every boat on its home ground with its usual net, and nearly always runs out of redfish.
 - Undo goes back no further than the last week played.

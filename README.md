@@ -2,7 +2,7 @@
 
 A season-planning game for the terminal. Five Norwegian boats share their catch allowances for eight weeks, and you choose each boat's ground and net for each week. Every fish counts against its species' allowance, and a ground closes when any species found there has none left. Redfish is scarce, and it's on every ground.
 
-The table projects the season as you edit it. Then you play one week, and the real haul narrows your estimates. You win if every crew earns 750,000 kroner, and your score is what the poorest boat earns.
+The table projects the season as you edit it. Then you play one week, and the real haul narrows your estimates. You win if every crew earns 750,000 kroner, and your score is what the poorest boat earns. The season's ranges and odds are likely, and not promised: odds of 100% can still lose.
 
 ```
 Week       1    [2]    3     4     5     6     7     8   Earned  Projected  Odds
