@@ -95,6 +95,21 @@ test "Enter plays a week, and moves on to the next" {
   expect orders_after("{play}4", "Terna").starts_with("Terna Ves g Mal g Ves g")
 }
 
+test "holding Enter plays no week, and nor does y on the table" {
+  var state = App.new(7), session = ui.Session.new((80, 24))
+  state.open_help()
+  session.send_keys("\r".repeat(1 + 20))
+  expect render(edit session, edit state).text().contains("Sail week 1?")
+
+  session.send_keys("n")
+  table = render(edit session, edit state).text()
+  expect table.contains("[1]") and not table.contains("Sail week")
+  for line in table.lines()[3..8] { expect line.contains(" 0k ") }
+
+  session.send_keys("y")
+  expect render(edit session, edit state).text() == table
+}
+
 test "a week that has been played can't be changed" {
   keys = "{play}{left}" + each("4", "s", "p")
   expect orders_after(keys, "Terna").starts_with("Terna Ves g Ves g")
