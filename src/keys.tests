@@ -1,6 +1,7 @@
 // Presses keys in the real interface and in a plain model of it, and compares the two after each.
 import random
 import extra/term_ui as ui
+import extra/tui { Frame }
 import ./app { App, Page }
 import ./fishery { Boat, Ground, Net }
 import ./plans { Order, Plan }
@@ -16,8 +17,18 @@ const enter = "\r"
 
 fn keys_in(text: Str) -> List<Text> { text.char_list().map(char => "{char}") }
 
-// Every key that does something. Enter is here more than once, so that seasons get played.
-const game_keys = keys_in("123456pgstfuhjkl? qyn\r\r\r\r") + [up, down, left, right, escape]
+// Every key that does something.
+const game_keys = keys_in("123456pgstfuhjkl? qyn\r") + [up, down, left, right, escape]
+
+// This plays a week, and closes its report.
+const play = "\ry\r"
+
+// Enter and y come together more often than by chance, so that seasons get played.
+fn random_keys(seed: Int) -> List<Text> {
+  moves = game_keys.map(key => List.filled(1, key)) + List.filled(4, keys_in("\ry"))
+  var rng = random.new(seed)
+  List.filled_by(60, _ => moves[rng.below(moves.size)]).flat_map(move => copy move)
+}
 
 data Model {
   number: SeasonNumber,
@@ -27,7 +38,8 @@ data Model {
   week: Int = 0,
   row: Int = 0,
   page: Page = :planner,
-  is_asking: Bool = false,
+  is_asking_to_sail: Bool = false,
+  is_asking_to_quit: Bool = false,
   has_ended: Bool = false,
 }
 
@@ -42,15 +54,22 @@ fn Model.season(self) -> Season {
 }
 
 fn Model.press(edit self, key: Str) {
-  if @is_asking {
+  if @is_asking_to_quit {
     @has_ended = key == "y"
-    @is_asking = key != "n" and key != escape
+    @is_asking_to_quit = key != "n" and key != escape
     return
   }
 
   if key == "q" {
-    @is_asking = @played < 8 and (@played > 0 or @plan() != Plan.habitual())
-    @has_ended = not @is_asking
+    @is_asking_to_sail = false
+    @is_asking_to_quit = @played < 8 and (@played > 0 or @plan() != Plan.habitual())
+    @has_ended = not @is_asking_to_quit
+    return
+  }
+
+  if @is_asking_to_sail {
+    @is_asking_to_sail = key != "y" and key != "n" and key != escape
+    if key == "y" { @sail() }
     return
   }
 
@@ -72,7 +91,8 @@ fn Model.press_in_planner(edit self, key: Str) {
   if key == "j" or key == down { @row = min(@row + 1, 4) }
   if key == "u" and @plans.size > 1 { _ = @plans.pop() }
   if key == "?" { @page = :help }
-  if key == enter { return @sail() }
+  if key == enter and @played == 8 { @page = :result }
+  if key == enter and @played < 8 { @is_asking_to_sail = true }
 
   var plan = @plan(), order = plan.weeks[@week][@row]
   if key.to_int() is some(digit) and 1 <= digit <= 6 { order.ground = Ground.all[digit - 1] }
@@ -88,11 +108,6 @@ fn Model.press_in_planner(edit self, key: Str) {
 }
 
 fn Model.sail(edit self) {
-  if @played == 8 {
-    @page = :result
-    return
-  }
-
   @page = :haul(@played)
   @plans = [@plan()]
   @week = @played
@@ -102,17 +117,17 @@ fn Model.sail(edit self) {
   if @played < 8 { @week = @played }
 }
 
-fn render(edit session: ui.Session, edit state: App) {
-  _ = session.render((edit provider) => with ui.View = edit provider { view.show(edit state) })
+fn render(edit session: ui.Session, edit state: App) -> Frame {
+  session.render((edit provider) => with ui.View = edit provider { view.show(edit state) })
 }
 
 fn check_keys(number: SeasonNumber, keys: [Text]) {
   var state = App.new(number), session = ui.Session.new((80, 24))
   var model = Model { number, plans: [Plan.habitual()] }
-  render(edit session, edit state)
+  _ = render(edit session, edit state)
   for key in keys {
     session.send_keys(key)
-    render(edit session, edit state)
+    screen = render(edit session, edit state).text()
     if key == "n" and model.page is :result {
       model = Model { number: state.season.number, plans: [Plan.habitual()] }
     } else {
@@ -124,33 +139,38 @@ fn check_keys(number: SeasonNumber, keys: [Text]) {
 
     expect state.season == model.season()
     expect (state.week, Int(state.boat)) == (model.week, model.row)
-    expect (state.page, state.is_asking_to_quit) == (model.page, model.is_asking)
+    expect state.page == model.page
+    expect screen.contains("Give up this season?") == model.is_asking_to_quit
+    expect screen.contains("Sail week") == model.is_asking_to_sail
+    expect screen.contains("Sail week {model.played + 1}?") == model.is_asking_to_sail
   }
 }
 
 test "the keys agree with a plain model" (number: SeasonNumber, seed: Int) {
-  var rng = random.new(seed)
-  check_keys(number, List.filled_by(60, _ => game_keys[rng.below(game_keys.size)]))
+  check_keys(number, random_keys(seed))
 }
 
 // In season 1, habit closes every ground in the second week.
-test "every key agrees with the model on every page" {
-  before = keys_in(each("jl4", "4\r\rj5", "\r\rjh", "?", "\r", "4q", "\r\r\r", "\r\r\r\r"))
+test "every key agrees with the model on every page, and under every question" {
+  pages: List<Text> = ["jl4", "4{play}j5", "{play}jh", "?", "\ry", "{play}\ry", "{play}{play}"]
+  questions: List<Text> = ["4q", "\r", "jl4\r", "{play}jh\r", "4\rq"]
+  before = keys_in(each(pages + questions))
   others = List.filled_by(95, at => "{Char(u8(' ' + at))}").filter(key => not game_keys.has(key))
   check_keys(1, before + others)
   for key in game_keys { check_keys(1, before + [key, "u"]) }
 }
 
 test "a whole season agrees with the model, with changes between the weeks" {
-  check_keys(1, keys_in("sfjsfjsfjsfjsf" + "4k5u\r\r".repeat(8)) + [escape] + keys_in("1fu\rn2\r"))
+  season = keys_in("sfjsfjsfjsfjsf" + "4k5u{play}".repeat(8))
+  check_keys(1, season + [escape] + keys_in("1fu\rn2\ry"))
 }
 
 test "a new season is one drawn at random" {
   var numbers = Set<Int>()
   for _ in 0..5 {
     var state = App.new(1), session = ui.Session.new((80, 24))
-    session.send_keys("\r\r\r\rn")
-    render(edit session, edit state)
+    session.send_keys("{play}{play}n")
+    _ = render(edit session, edit state)
     _ = numbers.add(state.season.number)
   }
 

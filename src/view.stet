@@ -9,12 +9,15 @@ import ./look { columns, rows, strong }
 import ./planner_page
 import ./result_page
 import ./seas { Sea }
-import ./seasons { SeasonNumber }
+import ./seasons { Season, SeasonNumber }
 
 // This runs again after every key, so the state may only change inside a handler.
 pub fn show(edit state: App) {
   // No key takes back a played week, or starts again, until the season is over.
   claim (old state).season.is_over() or state.season.continues((old state).season)
+
+  // No week is played but by y.
+  claim before Season.play_week { last ui.is_pressed(:char('y')) returned true }
 
   ui.with_size((width, height) => {
     if width < columns or height < rows {
