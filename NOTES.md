@@ -1,7 +1,6 @@
 # Notes
 
 ## Open questions about the spec
-- **Should sailing have a key of its own?** Enter closes the help and each report, and it also sails. One press too many plays a week for good, and holding it plays out the season. Another key, or a question first, would prevent that.
 - **Should the target for Worth follow the season?** "The fleet must average 536" is for the whole season, and never changes. After a wasteful week the rest has to do better, so a ground can be green and still not be good enough. It could be worked out from the earnings still needed and the redfish that's left.
 
 ## Rules that must always hold
@@ -11,6 +10,7 @@
 4. A haul only narrows my estimates, and never rules out the truth.
 5. The score is what the poorest boat earned, and I win only if every crew made a living.
 6. A week that has been played can't be changed or taken back.
+7. No week is played unless I answer y to "Sail week N?", apart from those that pass once every ground is closed.
 
 ## Other rules
 - A week has six fishing days. A boat pays its costs only for the days that it fishes, so port is free. A trip can lose money.
@@ -20,6 +20,8 @@
 - The stocks stay the same all season, and fishing doesn't thin them. A trip's luck is the same on each of its days.
 - Each ground has a best week for cod, haddock and saithe, and each other boat of the fleet on a ground takes 12% off the catch of those. Neither changes the catch of redfish.
 - An order for a closed ground is allowed. The boat lies in port, and learns nothing.
+- "Sail week N?" names the week in brackets, whichever cell is selected. n or Esc leaves the plan, the selection and undo as they were. q drops the question, and acts as it does on the table. Ctrl-C quits and Ctrl-Z suspends, as they do everywhere. Other keys do nothing, Enter included.
+- Once the season is over, Enter on the table shows the result without asking.
 - Once every ground is closed, the season ends at once.
 - One trip's forecast covers all that it could catch in six days. The season's ranges and odds come from 500 imagined seas, and a range leaves out the 24 lowest and 24 highest. They suppose that you keep to the plan, and a haul can widen them.
 - A season's ranges and odds are likely, and not promised.
@@ -31,4 +33,4 @@
 - A score of 950,000 kroner is called a good season, and 1,150,000 a great one.
 - Nothing is saved, so q asks before giving up a season. Ctrl-C doesn't ask.
 - Seasons are numbered from 1.
-- While the terminal is too small, the only thing that a key can do is quit.
+- While the terminal is too small, the only thing that a key can do is quit. A question about sailing waits until there's room again.

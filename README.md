@@ -27,7 +27,7 @@ It needs a terminal of 80 by 24 or more.
 | 1 to 6, p | Choose a ground, or stay in port |
 | g, s, t | Choose a gillnet, a seine or a trawl |
 | f, u | Fill the boat's later weeks with this order, or undo a change |
-| Enter | Play the next week |
+| Enter, then y | Sail: Enter asks "Sail week N?", and y plays that week. n or Esc goes back to the table |
 | ?, q | Explain the screen, or quit |
 
 ## What's proved
@@ -39,12 +39,13 @@ These hold for every season and every plan.
 - **The estimates** are just the stocks that could have given every haul fished so far, with luck anywhere between its worst and its best. They never widen, and never rule out the real stocks.
 - **Projections.** Two fleets with the same plan and the same hauls have the same estimates and get the same projection, however their real seas differ. The projection that the screens are given is never out of date, and drawing a page never looks into the real sea.
 - **One trip's forecast** covers what it catches and earns, if it fishes all six days. No haul widens it.
+- **Sailing.** No week is played unless the question about sailing was up, and y is pressed. That question is always about the next week to be played.
 - **Played weeks.** A new plan is accepted just when it leaves them alone. Until the season is over, no key changes their orders or their reports, or starts the season again.
 
 ### Where the proofs stop
 - They take the tables in src/fishery.stet, the 750,000 kroner of a living, and the sums for a day's catch and a day's costs, as given.
 - They say what a projection depends on, and not that it's any good.
-- They don't say which figures a screen shows, or which action a key takes. An action could play a copy of the season to peek, and only tests say that none does.
+- They don't say which figures a screen shows, or which action a key takes, except that only y sails. An action could play a copy of the season to peek, and only tests say that none does.
 - They're about calls that return, and don't rule out a panic. Indexes, overflow, and that undo never meets a plan from before the last week played, are checked as the program runs.
 
 ## What's only tested

@@ -7,12 +7,15 @@ import ./seasons { AlreadyPlayed, Season, SeasonNumber }
 
 pub type Page = planner | haul(Week) | result | help
 
+// What the player is asked before a step that can't be undone.
+pub type Question = sail(Week) | quit
+
 pub type App {
   pub readonly season: Season,
   // This is the season's outlook, kept so that it isn't worked out again for every frame.
   pub readonly outlook: Outlook,
   pub readonly page: Page = :planner,
-  pub readonly is_asking_to_quit: Bool = false,
+  pub readonly question: Question? = none,
   // The selected cell of the table.
   pub readonly boat: Boat = :terna,
   pub readonly week: Week = 0,
@@ -24,6 +27,8 @@ pub type App {
   // The projection on the screen is never out of date.
   claim @outlook == @season.outlook()
   claim if @page is :result { @season.is_over() }
+  // The week that the player is asked about is the one that would be played.
+  claim if @question is some(:sail(week)) { @season.next_week() == week }
   // Nothing that the player does, not even undo, reaches back into a week that has been played.
   claim every method { @season.continues(old @season) }
 
@@ -80,8 +85,16 @@ fn App.adopt(edit self, plan: Plan) {
   @outlook = @season.outlook()
 }
 
-// Plays the next week, or shows the result again if there isn't one.
+// Asks about the next week, or shows the result again if there isn't one.
+pub fn App.ask_to_sail(edit self) {
+  @notice.clear()
+  if @season.next_week() is some(week) { @question = :sail(week) } else { @page = :result }
+}
+
+// Plays the week that the player was asked about.
 pub fn App.sail(edit self) {
+  proved require @question is some(:sail(_))
+
   claim @season.plan == old @season.plan
 
   // The player loses the weeks that remain only if this one left every ground closed.
@@ -94,12 +107,7 @@ pub fn App.sail(edit self) {
       }
   }
 
-  @notice.clear()
-  if @season.is_over() {
-    @page = :result
-    return
-  }
-
+  @question = none
   played = @season.play_week()
   @earlier_plans.clear()
 
@@ -122,6 +130,6 @@ pub fn App.has_season_to_lose(self) -> Bool {
   not @season.is_over() and (@season.is_played(0) or @season.plan != Plan.habitual())
 }
 
-pub fn App.ask_to_quit(edit self) { @is_asking_to_quit = true }
+pub fn App.ask_to_quit(edit self) { @question = :quit }
 
-pub fn App.keep_playing(edit self) { @is_asking_to_quit = false }
+pub fn App.drop_question(edit self) { @question = none }

@@ -22,7 +22,7 @@ const keys: [(Str, Str)] = [
   ("g s t", "Gillnet for cod and saithe, seine for haddock and few redfish,"),
   ("", "or trawl for more of everything, and redfish most of all."),
   ("f u", "Fill the boat's later weeks with this order, or undo a change."),
-  ("Enter", "Sail: play the week in [brackets]. That can't be undone."),
+  ("Enter", "Sail the week in [brackets], if you answer y. That can't be undone."),
 ]
 
 const signs: [(Str, Str)] = [

@@ -21,7 +21,7 @@ test "q quits, and the terminal is put back" {
 
 test "Ctrl-C isn't a success" {
   run_as_written()
-  Stdin.after(1s, "\x03")
+  Stdin.after(1s, each("", "\r\r") + "\x03")  // at the help, or at "Sail week 1?"
   expect main() == 130
 }
 
@@ -40,7 +40,7 @@ test "it says so if there's no terminal" {
 test "a number chooses the sea, and a finished season's score is left on the terminal" {
   run_as_written()
   Env.arguments = ["1"]
-  Stdin.after(1s, "\r\r\r\r\rq")
+  Stdin.after(1s, "\r\ry\r\ry\rq")
   expect main() == 0
   expect Stdout.out.ends_with("Season 1: the poorest boat earned 140,020 kr.\n")
 }

@@ -2,7 +2,7 @@
 import extra/term_ui as ui
 import extra/tui { Frame, Key }
 import ./app { App }
-import ./fishery { Ground, Net }
+import ./fishery { Ground, Net, Week }
 import ./haul_report
 import ./help_page
 import ./look { columns, rows, strong }
@@ -16,23 +16,32 @@ pub fn show(edit state: App) {
   // No key takes back a played week, or starts again, until the season is over.
   claim (old state).season.is_over() or state.season.continues((old state).season)
 
-  // No week is played but by y.
-  claim before Season.play_week { last ui.is_pressed(:char('y')) returned true }
+  // No week is played unless the player was being asked to sail, and answers y.
+  claim before Season.play_week {
+    (old state).question is some(:sail(_)) and last ui.is_pressed(:char('y')) returned true
+  }
 
   ui.with_size((width, height) => {
     if width < columns or height < rows {
       ui.text("Enlarge to {columns} by {rows}, or press q.", style: strong)
     } else {
       ui.canvas((edit screen) => draw_centered(edit screen, state))
-      handle_page_keys(edit state)
+      if state.question is some(:sail(week)) {
+        sail_dialog(edit state, week)
+      } else {
+        handle_page_keys(edit state)
+      }
     }
   })
 
+  handle_quit_key(edit state)
+  if state.question is some(:quit) { quit_dialog(edit state) }
+}
+
+fn handle_quit_key(edit state: App) {
   if ui.is_pressed(:char('q')) {
     if state.has_season_to_lose() { state.ask_to_quit() } else { ui.quit() }
   }
-
-  if state.is_asking_to_quit { quit_dialog(edit state) }
 }
 
 fn handle_page_keys(edit state: App) {
@@ -48,12 +57,27 @@ fn handle_page_keys(edit state: App) {
   }
 }
 
+fn sail_dialog(edit state: App, week: Week) {
+  proved require state.question == :sail(week)
+
+  ui.dialog("sail", "Sail week {week + 1}?", () => {
+    ui.text("That can't be undone.")
+    if ui.is_pressed(:char('y'), help: "sail") { state.sail() }
+    if ui.is_pressed(:char('n'), help: "keep planning") or ui.is_pressed(:escape) {
+      state.drop_question()
+    }
+
+    handle_quit_key(edit state)  // A dialog hides the keys outside it.
+    ui.key_help()
+  })
+}
+
 fn quit_dialog(edit state: App) {
   ui.dialog("quit", "Give up this season?", () => {
     ui.text("It won't be saved.")
     if ui.is_pressed(:char('y'), help: "quit") { ui.quit() }
     if ui.is_pressed(:char('n'), help: "keep playing") or ui.is_pressed(:escape) {
-      state.keep_playing()
+      state.drop_question()
     }
 
     ui.key_help()
@@ -83,7 +107,7 @@ fn handle_planning_keys(edit state: App) {
   if ui.is_pressed(:char('f')) { state.fill_row() }
   if ui.is_pressed(:char('u')) { state.undo() }
   if ui.is_pressed(:char('?')) { state.open_help() }
-  if ui.is_pressed(:enter) { state.sail() }
+  if ui.is_pressed(:enter) { state.ask_to_sail() }
 }
 
 fn is_page_closed() -> Bool { is_either_pressed(:enter, ' ') or ui.is_pressed(:escape) }

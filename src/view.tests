@@ -6,8 +6,11 @@ const right = "\x1b[C"
 const escape = "\x1b"
 const left = "\x1b[D"
 
+// This plays a week, and leaves its report open.
+const sail = "\ry"
+
 // This plays a week, and closes its report.
-const play = "\r\r"
+const play = "\ry\r"
 
 // In season 1, this leaves the redfish for the last weeks.
 const seine_everywhere = "sfjsfjsfjsfjsfkkkk"
@@ -17,6 +20,12 @@ const chase_haddock = "5sfj4sfj5sfj3sfj6sfkkkk"
 
 fn render(edit session: ui.Session, edit state: App) -> Frame {
   session.render((edit provider) => with ui.View = edit provider { show(edit state) })
+}
+
+// Presses keys in a running game.
+fn press(keys: Str, edit session: ui.Session, edit state: App) -> Frame {
+  session.send_keys(keys)
+  render(edit session, edit state)
 }
 
 fn frame_after(keys: Str, size: (Int, Int) = (80, 24)) -> Frame { frame_after_each([keys], size) }
@@ -90,7 +99,7 @@ test "the projection follows the plan" {
     == "The poorest boat is heading for 0k. Odds that all make 750k: 0%"
 }
 
-test "Enter plays a week, and moves on to the next" {
+test "Enter and y play a week, and moves on to the next" {
   expect line_after(play, "Week").starts_with("Week 1 [2] 3")
   expect orders_after("{play}4", "Terna").starts_with("Terna Ves g Mal g Ves g")
 }
@@ -98,16 +107,27 @@ test "Enter plays a week, and moves on to the next" {
 test "holding Enter plays no week, and nor does y on the table" {
   var state = App.new(7), session = ui.Session.new((80, 24))
   state.open_help()
-  session.send_keys("\r".repeat(1 + 20))
-  expect render(edit session, edit state).text().contains("Sail week 1?")
+  expect press("\r".repeat(1 + 20), edit session, edit state).text().contains("Sail week 1?")
 
-  session.send_keys("n")
-  table = render(edit session, edit state).text()
+  table = press("n", edit session, edit state).text()
   expect table.contains("[1]") and not table.contains("Sail week")
   for line in table.lines()[3..8] { expect line.contains(" 0k ") }
+  expect press("y", edit session, edit state).text() == table
+}
 
-  session.send_keys("y")
-  expect render(edit session, edit state).text() == table
+test "the question names the week in brackets, and leaves the plan, the selection and undo alone" {
+  var state = App.new(7), session = ui.Session.new((80, 24))
+  table = press("ll4", edit session, edit state)
+  expect press("\r", edit session, edit state).text().contains("Sail week 1?")
+  expect press("p{escape}", edit session, edit state).runs() == table.runs()
+  expect state.week == 2 and ui.highlighted_text(table).trim() == "Mal g"
+  expect ui.highlighted_text(press("u", edit session, edit state)).trim() == "Ves g"
+
+  report = press(sail, edit session, edit state).text().lines().map(line => copy line)
+  expect report[0].starts_with("The haul of week 1")
+  expect report[2].starts_with("Terna") and report[2].contains(" 62k ")
+  expect press("\r\r", edit session, edit state).text().contains("Sail week 2?")
+  expect state.season.reports.size == 1
 }
 
 test "a week that has been played can't be changed" {
@@ -142,32 +162,33 @@ test "a closed ground says which species closed it" {
 }
 
 test "the report sets each haul beside its forecast" {
-  expect line_after("\r", "Terna") == "Terna Vestfjorden g 3.9 0.4 - 258 84k 6"
-  expect line_after("\r", "6-day") == "6-day forecast 2.2…7.9 0.1…0.5 - 18…438 30…200k"
-  expect line_after("p\r", "Terna") == "Terna stayed in port"
+  expect line_after(sail, "Terna") == "Terna Vestfjorden g 3.9 0.4 - 258 84k 6"
+  expect line_after(sail, "6-day") == "6-day forecast 2.2…7.9 0.1…0.5 - 18…438 30…200k"
+  expect line_after("p{sail}", "Terna") == "Terna stayed in port"
 }
 
 test "the report shows what the haul ruled out" {
-  expect line_after("\r", "Egga").contains("░")
-  expect not line_after("\r", "Malangen").contains("░")
+  expect line_after(sail, "Egga").contains("░")
+  expect not line_after(sail, "Malangen").contains("░")
 }
 
 test "the report announces a closure in the week that it happens" {
-  expect line_after("{play}\r", "No ") == "No redfish allowance is left. Every ground is closed."
+  expect line_after(play + sail, "No ") == "No redfish allowance is left. Every ground is closed."
 
   news = "No haddock allowance is left. 5 of the grounds are closed."
-  week_7 = chase_haddock + play.repeat(6) + "\r"
+  week_7 = chase_haddock + play.repeat(6) + sail
+  week_8 = chase_haddock + play.repeat(7) + sail
   expect line_after(week_7, "No ") == news
-  expect not frame_after(week_7 + play).text().contains(news)
-  expect line_after(week_7 + play, "Terna").ends_with("was closed, so the boat lay in port")
+  expect not frame_after(week_8).text().contains(news)
+  expect line_after(week_8, "Terna").ends_with("was closed, so the boat lay in port")
 }
 
 test "keys that are meant for the plan do nothing in the report" {
-  expect orders_after("\r4p ", "Terna") == "Terna" + " Ves g".repeat(8)
+  expect orders_after("{sail}4p ", "Terna") == "Terna" + " Ves g".repeat(8)
 }
 
 test "selecting a played week shows its hauls again" {
-  expect line_after("{play}{left}", "Terna Vestfjorden") == line_after("\r", "Terna")
+  expect line_after("{play}{left}", "Terna Vestfjorden") == line_after(sail, "Terna")
 }
 
 test "when every ground is closed, the season ends without playing the empty weeks" {
@@ -211,9 +232,15 @@ fn quits(keys: Str) -> Bool {
 
 test "q asks first if there's a season to lose" {
   expect quits("q") and quits("{play}{play}q")
-  expect not quits("4q") and not quits("\rq") and not quits("4qny")
+  expect not quits("4q") and not quits("{sail}q") and not quits("4qny")
   expect quits("4qy")
   expect frame_after("4q\r5n").text() == frame_after("4").text()
+}
+
+test "q drops the question about sailing, and acts as it does on the table" {
+  expect quits("\rq") and not quits("4\rq") and quits("4\rqy")
+  expect frame_after("4\rq").text() == frame_after("4q").text()
+  expect frame_after("4\rqny").text() == frame_after("4").text()
 }
 
 test "no keys change a played week, or leave the projection stale" (
@@ -244,8 +271,21 @@ test "? shows the help, and Enter goes back without playing a week" {
 
 test "keys don't play a game that the terminal is too small to show" {
   var state = App.new(1), session = ui.Session.new((79, 24))
-  session.send_keys("4\r")
+  session.send_keys("4{sail}")
   _ = render(edit session, edit state)
   session.resize((80, 24))
   expect render(edit session, edit state).text() == frame_after("").text()
+}
+
+test "while the terminal is too small to show the question, y doesn't sail, and q still quits" {
+  var state = App.new(1), session = ui.Session.new((80, 24))
+  question = press("\r", edit session, edit state).text()
+  session.resize(each((79, 24), (80, 23)))
+  expect not press("yn", edit session, edit state).text().contains("Sail")
+  session.resize((80, 24))
+  expect render(edit session, edit state).text() == question
+
+  session.resize((79, 24))
+  _ = press("q", edit session, edit state)
+  expect session.has_quit()
 }

@@ -35,6 +35,8 @@ fn main() {
   wait_for(terminal, edit screen, "Havørn   Nor s Nor s")
   for week in 1..=8 {
     terminal.add("\r".bytes)
+    wait_for(terminal, edit screen, "Sail week {week}?")
+    terminal.add("y".bytes)
     wait_for(terminal, edit screen, "The haul of week {week}")
     terminal.add("\r".bytes)
   }
