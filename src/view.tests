@@ -155,6 +155,47 @@ test "a ground loses its question mark when it has been fished" {
   expect line_after(play, "4 Malangen").ends_with("?")
 }
 
+// Returns the line about Worth, and the Worth of each ground, with * if it's green.
+fn worths_after(number: SeasonNumber, keys: Str) -> (Text, List<Text>) {
+  var state = App.new(number), session = ui.Session.new((80, 24))
+  frame = press(keys, edit session, edit state)
+  worths = frame.runs()[16..22].map(row => {
+    worth = row.last_where(run => run.text.to_int() is not none) else panic("the ground is closed")
+    worth.text + if worth.style.color == :green { "*" } else { "" }
+  })
+
+  (copy frame.text().lines()[22], worths)
+}
+
+test "the target for Worth rises after a wasteful week" {
+  expect worths_after(7, "").0.ends_with("The fleet must average 536.")
+
+  // The crews lack 2,735,736 kr, and 3,862 kg of redfish is left.
+  (line, worths) = worths_after(7, play)
+  expect line.ends_with("The fleet must average 709.")
+  expect worths[Int(Ground.rost)] == "678"
+}
+
+test "one crew's surplus doesn't lower the target" {
+  // Skarven has 830,472 kr. The others lack 1,621,272 kr, and 886 kg is left.
+  expect worths_after(7, "{play}{play}p").0.ends_with("The fleet must average 1830.")
+}
+
+test "the target falls after thrifty weeks" {
+  // The crews lack 1,538,568 kr, and 4,126 kg is left.
+  (line, worths) = worths_after(7, seine_everywhere + play.repeat(4))
+  expect line.ends_with("The fleet must average 373.")
+  expect worths[Int(Ground.malangen)] == "474*" and worths[Int(Ground.egga)] == "219"
+}
+
+test "once every crew has its living, the target is 0" {
+  keys = seine_everywhere + play.repeat(7)
+  (_, worths) = worths_after(2152, keys)
+  expect worths.all(worth => worth.ends_with("*")) and worths[Int(Ground.malangen)] == "321*"
+  expect worths_after(2152, "{keys}p").0
+    == "Worth is kroner earned per kg of redfish. Every crew has its living."
+}
+
 test "a closed ground says which species closed it" {
   keys = chase_haddock + play.repeat(7)
   expect line_after(keys, "4 Malangen") == "4 Malangen Closed: no haddock allowance is left"
