@@ -210,6 +210,20 @@ fn forecast_of(trip: Trip, chart: Chart) -> Text {
   text + money_range(low, high)
 }
 
+// The least Worth at which the redfish that's left would bring every crew up to a living. Returns
+// none if no Worth would.
+fn target_after(hauls: [Haul]) -> Int? {
+  poor = Boat.all.filter(boat => earned_in(hauls, boat) < 750_000)
+  if poor.is_empty() { return 0 }
+  if is_gone(hauls, :redfish) { return none }
+
+  lacking = poor.sum(boat => 750_000 - earned_in(hauls, boat))
+  left = 7000 - caught_in(hauls, :redfish)
+  var target = 0
+  while target * left < lacking { target += 1 }
+  target
+}
+
 fn check_grounds(lines: [Text], season: Season, week: Week, boat: Boat) {
   orders = season.plan.weeks[week]
   own = orders[Int(boat)]
@@ -235,11 +249,17 @@ fn check_grounds(lines: [Text], season: Season, week: Week, boat: Boat) {
   }
 
   risk = season.outlook().odds_of_closure(week, boat)
+  target = match target_after(hauls) {
+    none => ""
+    some(0) => " Every crew has its living."
+    some(worth) => " The fleet must average {worth}."
+  }
+
   expect lines[8]
     == if risk >= 10 {
       "Odds that a closed ground costs this trip a day or more: {risk}%"
     } else {
-      "Worth is kroner earned per kg of redfish. The fleet must average 536."
+      "Worth is kroner earned per kg of redfish.{target}"
     }
 }
 
@@ -279,7 +299,7 @@ fn color_of_risk(risk: Int) -> Color {
 }
 
 // The colors have to agree with the figures that they're on.
-fn check_colors(frame: Frame, is_showing_grounds: Bool) {
+fn check_colors(frame: Frame, target: Int?, is_showing_grounds: Bool) {
   // These rows end with the odds of a living, for the whole fleet and then for each boat.
   for row in [1, 3, 4, 5, 6, 7] {
     if last_figure(frame, row) is some((odds, color)) { expect color == color_of_risk(100 - odds) }
@@ -294,7 +314,7 @@ fn check_colors(frame: Frame, is_showing_grounds: Bool) {
   for row in 16..22 {
     if frame.text().lines()[row].contains("Closed") { continue }
     expect last_figure(frame, row) is some((worth, color))
-      and color == if worth >= 536 { :green } else { :yellow }
+      and color == if target is some(least) and worth >= least { :green } else { :yellow }
   }
 }
 
@@ -306,7 +326,8 @@ fn check_planner(season: Season, week: Week, boat: Boat) {
   check_score(lines[1], season)
   check_table(lines[2..9], season)
   check_allowances(lines[9..14], season)
-  check_colors(frame_of(state), is_showing_grounds: week >= season.reports.size)
+  target = target_after(hauls_of(season))
+  check_colors(frame_of(state), target, is_showing_grounds: week >= season.reports.size)
   if week < season.reports.size {
     expect lines[14..21].map(line => words_of(line)) == haul_lines(season, week, false)
   } else {
@@ -319,6 +340,15 @@ test "the planner's figures are right in every week of some sample seasons" {
   for played in 0..=8 {
     season = season_after(1, plan, played)
     for week in 0..8 { check_planner(season, week, Boat.all[(played + week) % 5]) }
+  }
+}
+
+// In this season, the crews reach their livings one by one.
+test "the planner's figures are right in every week of a rich season" {
+  plan = staying_on(Boat.all.map(boat => boat.home), :seine)
+  boat = each(Boat.all)
+  for played in 0..8 {
+    check_planner(season_after(2152, plan, played), played, boat)
   }
 }
 
