@@ -1,7 +1,7 @@
 # Notes
 
 ## Open questions about the spec
-- **Should the target for Worth follow the season?** "The fleet must average 536" is for the whole season, and never changes. After a wasteful week the rest has to do better, so a ground can be green and still not be good enough. It could be worked out from the earnings still needed and the redfish that's left.
+None.
 
 ## Rules that must always hold
 1. Every fish caught counts against its species' allowance, wanted or not, and nothing else does.
@@ -11,6 +11,7 @@
 5. The score is what the poorest boat earned, and I win only if every crew made a living.
 6. A week that has been played can't be changed or taken back.
 7. No week is played unless I answer y to "Sail week N?", apart from those that pass once every ground is closed.
+8. The target on the screen is always what the crews still need for each kilogram of redfish left.
 
 ## Other rules
 - A week has six fishing days. A boat pays its costs only for the days that it fishes, so port is free. A trip can lose money.
@@ -26,7 +27,8 @@
 - One trip's forecast covers all that it could catch in six days. The season's ranges and odds come from 500 imagined seas, and a range leaves out the 24 lowest and 24 highest. They suppose that you keep to the plan, and a haul can widen them.
 - A season's ranges and odds are likely, and not promised.
 - Of the stocks that the hauls leave possible, the imagined seas have the poorer ones more often, since those are likelier to have given the same hauls.
-- A ground's Worth takes each stock at the middle of its estimate.
+- A ground's Worth takes each stock at the middle of its estimate. It's green just when it's at least the target.
+- The target is what the crews still lack of a living, added up, divided by the redfish left, and rounded up. A crew with 750,000 or more lacks nothing, and its surplus helps nobody else. Only played weeks count. When no crew lacks anything, the target is 0, and the line says "Every crew has its living."
 - Weights, money and odds are rounded down on the screen, at both ends of a range. The final score is exact.
 - The first plan has every boat on its home ground with its usual net, and nearly always runs out of redfish.
 - Undo goes back no further than the last week played.

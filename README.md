@@ -36,6 +36,7 @@ These hold for every season and every plan.
 - **The allowances** are charged for every fish in the hauls, and for nothing else.
 - **Closures.** A boat that was to sail fishes on a day just when every species on its ground had allowance left that morning. The day that uses up an allowance can go over it, by less than the fleet's catch of one day, and that species is never caught again. Sailing plays one week, and plays the rest too just when that leaves every ground closed.
 - **Earnings.** Each boat has earned what its own fish sold for, less its costs for the days that it fished. The score is the poorest boat's earnings, and a season is won just when it's over and every boat has made a living.
+- **The target for Worth** is what the crews still lack of a living, divided by the redfish left, and rounded up. No crew's surplus counts, and it's 0 just when every crew has its living. That the screen shows it is only tested.
 - **The estimates** are just the stocks that could have given every haul fished so far, with luck anywhere between its worst and its best. They never widen, and never rule out the real stocks.
 - **Projections.** Two fleets with the same plan and the same hauls have the same estimates and get the same projection, however their real seas differ. The projection that the screens are given is never out of date, and drawing a page never looks into the real sea.
 - **One trip's forecast** covers what it catches and earns, if it fishes all six days. No haul widens it.

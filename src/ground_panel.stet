@@ -2,17 +2,13 @@
 import extra/tui { Frame, Style }
 import ./app { App }
 import ./catch_columns
-import ./fishery { Ground, Species, boat_count }
+import ./fishery { Ground }
 import ./look { caution, danger, faint, good, plain, put_right, strong }
-import ./seasons { living }
 import ./trips { Trip }
 
 const neighbors_column = 16
 const run_column = 19
 const worth_edge = 79
-
-// What the fleet has to earn for each kilogram of redfish, on average, to give every crew a living.
-pub const needed_worth = (living * boat_count).ceil_div(Species.redfish.allowance)
 
 pub fn draw(edit frame: Frame, top: Int, state: App) {
   net = state.selected_order().net
@@ -46,8 +42,8 @@ fn draw_ground(edit frame: Frame, row: Int, state: App, ground: Ground) {
   catch_columns.put_forecast(edit frame, row, season.chart, trip, Style { bold: is_chosen })
 
   worth = season.chart.worth(trip)
-  worth_style = if worth >= needed_worth { good } else { caution }
-  put_right(edit frame, worth_edge, row, "{worth}", worth_style)
+  is_enough = season.needed_worth() is some(needed) and worth >= needed
+  put_right(edit frame, worth_edge, row, "{worth}", if is_enough { good } else { caution })
   if not season.has_fished(ground) { frame.append("?", faint) }
 }
 

@@ -2,7 +2,7 @@
 import extra/tui { Frame }
 import ./allowance_panel
 import ./app { App }
-import ./ground_panel { needed_worth }
+import ./ground_panel
 import ./haul_report
 import ./look { caution, columns, faint, money, money_range, plain, rows, strong }
 import ./plan_table
@@ -67,7 +67,14 @@ fn draw_advice(edit page: Frame, row: Int, state: App) {
     warning = "Odds that a closed ground costs this trip a day or more: {risk}%"
     page.put(0, row, warning, look.risk_style(risk))
   } else {
-    hint = "Worth is kroner earned per kg of redfish. The fleet must average {needed_worth}."
-    page.put(0, row, hint, faint)
+    page.put(0, row, "Worth is kroner earned per kg of redfish.", faint)
+    needed = state.season.needed_worth() else return
+    target = if needed == 0 {
+      "Every crew has its living."
+    } else {
+      "The fleet must average {needed}."
+    }
+
+    page.append(" {target}", faint)
   }
 }

@@ -119,6 +119,28 @@ pub fn Season.is_won(self) -> Bool {
   @is_over() and @books.score() >= living
 }
 
+// What the fleet has to earn for each kilogram of redfish that's left, on average, to give every
+// crew a living. Returns none if a crew is short of one, and the redfish is gone.
+pub fn Season.needed_worth(self) -> Int? {
+  claim (result == 0) == every boat: Boat { @books.earned(boat) >= living }
+  claim (result is none) == (@shortfall() > 0 and @books.left(:redfish) <= 0)
+
+  // It's enough, and a krone less isn't.
+  claim if result is some(worth) and worth != 0 {
+    (worth - 1) * @books.left(:redfish) < @shortfall() <= worth * @books.left(:redfish)
+  }
+
+  lacking = Boat.all.sum(boat => max(living - @books.earned(boat), 0))
+  if lacking == 0 { return 0 }
+  if @books.is_used_up(:redfish) { return none }
+  lacking.ceil_div(@books.left(:redfish))
+}
+
+// What the crews still lack. One crew's surplus is no help to another.
+spec fn Season.shortfall(self) -> Int {
+  Boat.all.sum(boat => if @books.earned(boat) < living { living - @books.earned(boat) } else { 0 })
+}
+
 pub fn Season.outlook(self) -> Outlook { project(@plan, @reports.size, @books, @chart) }
 
 // Two fleets with the same plan and the same hauls have the same estimates, and get the same

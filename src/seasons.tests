@@ -60,3 +60,13 @@ test "a boat that's shut out teaches the fleet nothing about its ground" {
     expect season.chart.stock(:malangen, species) == stock_bounds(species)
   }
 }
+
+test "a crew that has lost money lacks more than a living" {
+  var season = Season.new(6), plan = Plan.habitual()
+  plan.weeks[0] = [Order { ground: none, net: :trawl }; 5]
+  plan.set(0, :terna, Order { ground: :nordkapp, net: :gillnet })
+  season.revise(plan)
+  _ = season.play_week()
+  expect season.books.earned(:terna) == -9984 and season.books.left(:redfish) == 6898
+  expect season.needed_worth() == 546  // Without the loss, it would be 544.
+}

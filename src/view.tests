@@ -188,6 +188,14 @@ test "the target falls after thrifty weeks" {
   expect worths[Int(Ground.malangen)] == "474*" and worths[Int(Ground.egga)] == "219"
 }
 
+test "a Worth that equals the target is green, and one that's a krone short isn't" {
+  (line, worths) = worths_after(1632, play)
+  expect line.ends_with("average 655.") and worths[Int(Ground.malangen)] == "655*"
+
+  (higher_line, same_worths) = worths_after(157, play)
+  expect higher_line.ends_with("average 656.") and same_worths[Int(Ground.malangen)] == "655"
+}
+
 test "once every crew has its living, the target is 0" {
   keys = seine_everywhere + play.repeat(7)
   (_, worths) = worths_after(2152, keys)
