@@ -38,7 +38,8 @@ These hold for every season and every plan.
 - **Earnings.** Each boat has earned what its own fish sold for, less its costs for the days that it fished. The score is the poorest boat's earnings, and a season is won just when it's over and every boat has made a living.
 - **The target for Worth** is what the crews still lack of a living, divided by the redfish left, and rounded up. No crew's surplus counts, and it's 0 just when every crew has its living. That the screen shows it is only tested.
 - **The estimates** are just the stocks that could have given every haul fished so far, with luck anywhere between its worst and its best. They never widen, and never rule out the real stocks.
-- **Projections.** Two fleets with the same plan and the same hauls have the same estimates and get the same projection, however their real seas differ. The projection that the screens are given is never out of date, and drawing a page never looks into the real sea.
+- **Projections.** Two fleets with the same plan and the same hauls have the same estimates and get the same projection, however their real seas differ. The projection that the screens are given is never out of date.
+- **No peeking.** A sea's stocks and luck are looked up only to project the season, or to play a week. Every week that's played is kept, so no key or page tries one out on a copy of the season.
 - **One trip's forecast** covers what it catches and earns, if it fishes all six days. No haul widens it.
 - **Sailing.** No week is played unless the question about sailing was up, and y is pressed. That question is always about the next week to be played.
 - **Played weeks.** A new plan is accepted just when it leaves them alone. Until the season is over, no key changes their orders or their reports, or starts the season again.
@@ -46,7 +47,8 @@ These hold for every season and every plan.
 ### Where the proofs stop
 - They take the tables in src/fishery.stet, the 750,000 kroner of a living, and the sums for a day's catch and a day's costs, as given.
 - They say what a projection depends on, and not that it's any good.
-- They don't say which figures a screen shows, or which action a key takes, except that only y sails. An action could play a copy of the season to peek, and only tests say that none does.
+- They don't say which figures a screen shows, or which action a key takes, except that only y sails.
+- They rule out peeking through `Sea.stock` and `Sea.luck`, which are all that read a sea today. They wouldn't notice a new way to read one, or code that worked it out from the season's number.
 - They're about calls that return, and don't rule out a panic. Indexes, overflow, and that undo never meets a plan from before the last week played, are checked as the program runs.
 
 ## What's only tested

@@ -96,6 +96,7 @@ pub fn App.sail(edit self) {
   proved require @question is some(:sail(_))
 
   claim @season.plan == old @season.plan
+  claim Season.play_week.calls.size == @season.reports.size - old @season.reports.size
 
   // The player loses the weeks that remain only if this one left every ground closed.
   claim if (old @season).next_week() is some(week) {

@@ -7,8 +7,16 @@ import screen_io { ScreenIo }
 import terminal
 import extra/term_ui as ui
 import ./app { App }
-import ./seasons { SeasonNumber }
+import ./projections { project }
+import ./seas { Sea }
+import ./seasons { Season, SeasonNumber }
 import ./view
+
+// Nothing peeks. A sea is looked into only to project the season, or to play a week, and weeks are
+// played only by sailing, which keeps every one.
+claim never uses Sea.stock except [project, Season.play_week]
+claim never uses Sea.luck except [project, Season.play_week]
+claim never uses Season.play_week except [App.sail]
 
 // Plan a season for five boats that share their fishing allowances.
 data Options {

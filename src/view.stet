@@ -21,6 +21,10 @@ pub fn show(edit state: App) {
     (old state).question is some(:sail(_)) and last ui.is_pressed(:char('y')) returned true
   }
 
+  // Every week that's played is kept, so none is tried out on a copy of the season.
+  claim (old state).season.is_over()
+    or Season.play_week.calls.size == state.season.reports.size - (old state).season.reports.size
+
   ui.with_size((width, height) => {
     if width < columns or height < rows {
       ui.text("Enlarge to {columns} by {rows}, or press q.", style: strong)
