@@ -56,6 +56,7 @@ These hold for every season and every plan.
 - That a projection is the plan played out in 500 seas drawn from the estimates. If you keep to the plan, each of its ranges holds in about nine seasons in ten, for the score, each boat and each species, and leans neither high nor low.
 - That careless plans lose, and that a careful planner who sees only what you do wins most seasons.
 - The screens. src/figures.tests reads the figures off the planner, the report and the result, for sample seasons and generated plans, and compares them with the hauls, the estimates and the projection. Of the colors, it checks those of the odds in the planner's score, table and allowances, of a ground's worth, and of the verdict.
+- That two seasons with the same keys and the same hauls so far look the same, apart from their numbers. src/twins.tests presses each key in two such seasons, whose seas differ, and compares the screens.
 - The keys, including undo, which src/keys.tests compares with a plain model. test/run.stet plays a whole season in the built program.
 
 ## The files in src/

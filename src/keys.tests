@@ -15,16 +15,16 @@ const left = "\x1b[D"
 const escape = "\x1b"
 const enter = "\r"
 
-fn keys_in(text: Str) -> List<Text> { text.char_list().map(char => "{char}") }
+pub fn keys_in(text: Str) -> List<Text> { text.char_list().map(char => "{char}") }
 
 // Every key that does something.
-const game_keys = keys_in("123456pgstfuhjkl? qyn\r") + [up, down, left, right, escape]
+pub const game_keys = keys_in("123456pgstfuhjkl? qyn\r") + [up, down, left, right, escape]
 
 // This plays a week, and closes its report.
 const play = "\ry\r"
 
 // Enter and y come together more often than by chance, so that seasons get played.
-fn random_keys(seed: Int) -> List<Text> {
+pub fn random_keys(seed: Int) -> List<Text> {
   moves = game_keys.map(key => List.filled(1, key)) + List.filled(4, keys_in("\ry"))
   var rng = random.new(seed)
   List.filled_by(60, _ => moves[rng.below(moves.size)]).flat_map(move => copy move)
@@ -150,13 +150,21 @@ test "the keys agree with a plain model" (number: SeasonNumber, seed: Int) {
   check_keys(number, random_keys(seed))
 }
 
-// In season 1, habit closes every ground in the second week.
-test "every key agrees with the model on every page, and under every question" {
+// These lead to every page and every question in season 1, where habit closes every ground in the
+// second week.
+pub fn openings() -> List<Text> {
   pages: List<Text> = ["jl4", "4{play}j5", "{play}jh", "?", "\ry", "{play}\ry", "{play}{play}"]
   questions: List<Text> = ["4q", "\r", "jl4\r", "{play}jh\r", "4\rq"]
-  before = keys_in(each(pages + questions))
-  others = List.filled_by(95, at => "{Char(u8(' ' + at))}").filter(key => not game_keys.has(key))
-  check_keys(1, before + others)
+  pages + questions
+}
+
+pub fn unused_keys() -> List<Text> {
+  List.filled_by(95, at => "{Char(u8(' ' + at))}").filter(key => not game_keys.has(key))
+}
+
+test "every key agrees with the model on every page, and under every question" {
+  before = keys_in(each(openings()))
+  check_keys(1, before + unused_keys())
   for key in game_keys { check_keys(1, before + [key, "u"]) }
 }
 

@@ -1,6 +1,41 @@
+import ./hauls { Haul }
+
 fn sea_of(seed: Int) -> Sea {
   var rng = random.new(seed)
   Sea.draw(edit rng, (_, species) => Estimate { bounds: stock_bounds(species) })
+}
+
+// Returns a luck with which this stock would have given the haul's catch, if there is one.
+fn luck_for(haul: Haul, species: Species, stock: Percent) -> Percent? {
+  (usual, caught) = (haul.trip.usual_catch(species), haul.daily_catch(species))
+  luck = max((caught * 10_000).ceil_div(usual * stock), luck_bounds(species).low)
+  if luck <= luck_bounds(species).high and daily_catch(usual, stock, luck) == caught {
+    luck
+  } else {
+    none
+  }
+}
+
+// Changes only the stocks and luck behind these hauls, so that the sea would have given them. Where
+// several stocks could have, it takes the nearest to its own, which needn't be the real one.
+pub fn fit_sea(take sea: Sea, hauls: [Haul]) -> Sea {
+  for ground in Ground.all {
+    seen = hauls.filter(haul => haul.days > 0 and haul.trip.ground == ground)
+    for species in Species.all.filter(each => ground.holds(each)) {
+      own = sea.stock(ground, species)
+      Bounds { low, high } = stock_bounds(species)
+      stocks = List.filled_by(high - low + 1, at => low + at)
+      fitting = stocks.filter(each => seen.all(haul => luck_for(haul, species, each) is not none))
+      stock = fitting.min_by(each => (each - own).abs()) else panic("the real stock fits")
+      sea.stocks[Int(ground)][Int(species)] = stock
+      for haul in seen {
+        luck = luck_for(haul, species, stock) else panic("this stock fits")
+        sea.lucks[haul.trip.week][Int(haul.trip.boat)][Int(species)] = luck
+      }
+    }
+  }
+
+  sea
 }
 
 test "a seed gives the same sea each time, and another seed a different one" {

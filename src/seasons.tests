@@ -1,10 +1,17 @@
 import ./plans { Order }
+import ./seas { fit_sea }
 
 fn played_out(seed: SeasonNumber, plan: Plan) -> Season {
   var season = Season.new(seed)
   season.revise(plan)
   season.play_to_end()
   season
+}
+
+// The same season so far under another number, whose sea is made to give the reported hauls.
+pub fn twin_season(season: Season, number: SeasonNumber, reports: [Report]) -> Season {
+  hauls = reports.flat_map(report => copy report.hauls)
+  Season { ..season, number, sea: fit_sea(Season.new(number).sea, hauls) }
 }
 
 test "a season has eight weeks" {
