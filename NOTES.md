@@ -13,6 +13,7 @@ None.
 7. No week is played unless I answer y to "Sail week N?", apart from those that pass once every ground is closed.
 8. The target on the screen is always what the crews still need for each kilogram of redfish left.
 9. Two seasons with the same keys and the same hauls so far look the same, apart from their numbers.
+10. A boat earns what its fish sold for, less its costs, and a season's number and plan always give the same result.
 
 ## Other rules
 - A week has six fishing days. A boat pays its costs only for the days that it fishes, so port is free. A trip can lose money.

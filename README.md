@@ -52,6 +52,7 @@ These hold for every season and every plan.
 - They're about calls that return, and don't rule out a panic. Indexes, overflow, and that undo never meets a plan from before the last week played, are checked as the program runs.
 
 ## What's only tested
+- That a season's number and plan always give the same result. src/records.tests has six seasons on record, to the krone and the kilogram, and each number in the tables of src/fishery.stet has a part in them.
 - The sums for a trip's catch and costs, a trip's worth, and that its forecast is no wider than it has to be.
 - That a projection is the plan played out in 500 seas drawn from the estimates. If you keep to the plan, each of its ranges holds in about nine seasons in ten, for the score, each boat and each species, and leans neither high nor low.
 - That careless plans lose, and that a careful planner who sees only what you do wins most seasons.
