@@ -5,15 +5,16 @@ None.
 
 ## Rules that must always hold
 1. Every fish caught counts against its species' allowance, wanted or not, and nothing else does.
-2. No boat fishes a ground where a species has no allowance left, and no boat is kept from a ground that's open.
-3. Projections use only what the fleet has learned. They never peek at the real sea.
+2. A boat that was to sail fishes on a day just when its ground is open that morning and no gale holds it. A ground is open while every species found there has allowance left.
+3. Projections use only what the fleet has learned. They never peek at the real sea, or at a gale that hasn't been announced.
 4. A haul only narrows my estimates, and never rules out the truth.
 5. The score is what the poorest boat earned, and I win only if every crew made a living.
 6. A week that has been played can't be changed or taken back.
 7. No week is played unless I answer y to "Sail week N?", apart from those that pass once every ground is closed.
 8. The target on the screen is always what the crews still need for each kilogram of redfish left.
-9. Two seasons with the same keys and the same hauls so far look the same, apart from their numbers.
-10. A boat earns what its fish sold for, less its costs, and a season's number and plan always give the same result.
+9. Two seasons with the same keys, the same hauls and the same announced gales so far look the same, apart from their numbers.
+10. A boat earns what its fish sold for, less its costs, and a season's number and plan always give the same result, with gales or without. Gales changed no calm season's result.
+11. The gale announced is the gale that blows, and nothing that I'm shown depends on a gale that hasn't been announced.
 
 ## Other rules
 - A week has six fishing days. A boat pays its costs only for the days that it fishes, so port is free. A trip can lose money.
@@ -26,7 +27,7 @@ None.
 - "Sail week N?" names the week in brackets, whichever cell is selected. n or Esc leaves the plan, the selection and undo as they were. q drops the question, and acts as it does on the table. Ctrl-C quits and Ctrl-Z suspends, as they do everywhere. Other keys do nothing, Enter included.
 - Once the season is over, Enter on the table shows the result without asking.
 - Once every ground is closed, the season ends at once.
-- One trip's forecast covers all that it could catch in six days. The season's ranges and odds come from 500 imagined seas, and a range leaves out the 24 lowest and 24 highest. They suppose that you keep to the plan, and a haul can widen them.
+- One trip's forecast covers all that it could catch in six days, or in the days that the announced gale leaves it. The season's ranges and odds come from 500 imagined seas, and a range leaves out the 24 lowest and 24 highest. They suppose that you keep to the plan, and a haul can widen them.
 - A season's ranges and odds are likely, and not promised.
 - Of the stocks that the hauls leave possible, the imagined seas have the poorer ones more often, since those are likelier to have given the same hauls.
 - A ground's Worth takes each stock at the middle of its estimate. It's green just when it's at least the target.
@@ -38,3 +39,16 @@ None.
 - Nothing is saved, so q asks before giving up a season. Ctrl-C doesn't ask.
 - Seasons are numbered from 1.
 - While the terminal is too small, the only thing that a key can do is quit. A question about sailing waits until there's room again.
+
+### In a season with gales
+- It has the stocks and luck of the calm season of its number. It's named "Season 7 with gales" everywhere, and n on its result starts another with gales.
+- The number fixes the gales, whatever I plan. All 24 are equally likely, and one tells nothing about the stocks, the luck or another week's gale.
+- A day held costs nothing and catches nothing. A day's catch is as in calm weather, and crowding goes by the orders, held or not.
+- One day fished teaches as much as six. No days teach nothing.
+- Weeks that pass once every ground is closed have no gale, in the imagined seas too.
+- The table names the announced gale whichever cell is selected, after its week's number in brackets. That's on the line above the list of grounds, or under the hauls when I look back at a week.
+- ~ marks an order that the announced gale will hold, unless it has ? or !. A week that has been played has no ~.
+- ?, !, the warning line and a red Days are about closures alone. They count only days that the boat could otherwise have fished.
+- For the week in brackets, the list of grounds shows the days that the gale leaves the selected boat on each, and forecasts just those. With none, it says "Stormbound all week" in place of the forecast and Worth. Otherwise Worth is as in calm weather. Later weeks forecast six days.
+- A closed ground is listed as closed, whatever the gale. A boat that's ordered there is still held, and "Sail week N?" names it with the other boats that the gale will hold.
+- A week's report names its gale, also when I look back, and its forecast rows are those that I was shown. A boat held all week "was stormbound", even if its ground was closed. Any other that fished no day "was closed".
