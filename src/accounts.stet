@@ -1,7 +1,7 @@
 // The fleet's books: what has been counted against the shared allowances, and what each boat has
 // earned. They decide which grounds are open.
-import ./fishery { Boat, Ground, Species, Week, boat_count, species_count }
-import ./hauls { Haul, days_per_week }
+import ./fishery { Boat, Ground, Species, Week, boat_count, days_per_week, species_count }
+import ./hauls { Haul }
 import ./plans { Plan }
 import ./seas { Sea }
 import ./trips

@@ -1,7 +1,7 @@
 // What the fleet has learned about the stocks. For each species on each ground, it keeps the lowest
 // and highest stock that could have given all the hauls so far, and it counts those hauls.
-import ./fishery { Ground, Percent, Species, ground_count, species_count }
-import ./hauls { Haul, days_per_week }
+import ./fishery { Ground, Percent, Species, days_per_week, ground_count, species_count }
+import ./hauls { Haul }
 import ./seas { Bounds, Estimate, Sea, luck_bounds, stock_bounds }
 import ./trips { Trip, UsualCatch, daily_catch }
 
@@ -185,7 +185,7 @@ pub fn Chart.weight_range(self, trip: Trip, species: Species) -> (Int, Int) {
   }
 
   (least, most) = @daily_range(trip, species)
-  (least * days_per_week, most * days_per_week)
+  (least * days_per_week, most * fishery.days_per_week)
 }
 
 // The least and the most that the trip can earn in a full week.
@@ -196,7 +196,7 @@ pub fn Chart.earnings_range(self, trip: Trip) -> (Int, Int) {
 
   least = trip.daily_earnings(species => @daily_range(trip, species).0)
   most = trip.daily_earnings(species => @daily_range(trip, species).1)
-  (least * days_per_week, most * days_per_week)
+  (least * days_per_week, most * fishery.days_per_week)
 }
 
 // As the estimates narrow, no trip's forecast ever widens, at either end.

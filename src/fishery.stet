@@ -55,12 +55,19 @@ pub table Net | title: Str | key: Char | daily_cost: Int | grips: [Percent; spec
   trawl       | "trawl"    | 't'       | 9000            | [145, 145, 160, 230]
 }
 
-pub table Boat | title: Str | home: Ground | usual_net: Net | power: Percent | daily_cost: Int {
-  terna        | "Terna"    | :vestfjord   | :gillnet       | 85             | 3000
-  lunde        | "Lunde"    | :rost        | :gillnet       | 90             | 4000
-  krykkja      | "Krykkja"  | :fugloy      | :seine         | 100            | 5500
-  skarven      | "Skarven"  | :egga        | :trawl         | 110            | 7000
-  havorn       | "Havørn"   | :nordkapp    | :trawl         | 125            | 9500
+// A gale holds a big boat in port for only half of its days.
+pub table Boat | title: Str | home: Ground | usual_net: Net | power: Percent | daily_cost: Int
+    | is_big: Bool {
+  terna   | "Terna"   | :vestfjord | :gillnet | 85  | 3000 | false
+  lunde   | "Lunde"   | :rost      | :gillnet | 90  | 4000 | false
+  krykkja | "Krykkja" | :fugloy    | :seine   | 100 | 5500 | false
+  skarven | "Skarven" | :egga      | :trawl   | 110 | 7000 | true
+  havorn  | "Havørn"  | :nordkapp  | :trawl   | 125 | 9500 | true
 }
 
 pub const boat_count = 5
+
+// Monday to Saturday.
+pub const days_per_week = 6
+
+pub type Days = Int where 0 <= it <= days_per_week

@@ -1,12 +1,7 @@
 // What a trip really brought up.
-import ./fishery { Boat, Species, species_count }
+import ./fishery { Boat, Days, Species, days_per_week, species_count }
 import ./seas { Sea }
 import ./trips { Trip }
-
-// Monday to Saturday.
-pub const days_per_week = 6
-
-pub type Days = Int where 0 <= it <= days_per_week
 
 pub type Haul {
   pub readonly trip: Trip,
