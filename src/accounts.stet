@@ -1,10 +1,11 @@
 // The fleet's books: what has been counted against the shared allowances, and what each boat has
 // earned. They decide which grounds are open.
 import ./fishery { Boat, Ground, Species, Week, boat_count, days_per_week, species_count }
+import ./gales { Gale }
 import ./hauls { Haul }
 import ./plans { Plan }
 import ./seas { Sea }
-import ./trips
+import ./trips { Trip }
 
 pub type Books {
   weights: [Size; species_count] = [0; species_count],
@@ -54,23 +55,32 @@ pub fn Books.score(self) -> Int {
 }
 
 // Whether each boat that was to sail made the trip that the plan ordered, once, and no other did.
-pub spec fn are_as_planned(hauls: [Haul], plan: Plan, week: Week) -> Bool {
-  (every haul in hauls { trips.planned(plan, week, haul.trip.boat) == haul.trip })
+pub spec fn are_as_planned(hauls: [Haul], plan: Plan, week: Week, gale: Gale?) -> Bool {
+  (every haul in hauls { trips.planned(plan, week, haul.trip.boat, gale) == haul.trip })
     and every boat: Boat {
       hauls.count(haul => haul.trip.boat == boat)
         == if plan.order(week, boat).ground is none { 0 } else { 1 }
     }
 }
 
-// Whether each boat fished on just those days when every species on its ground had allowance left
-// in the morning. `monday` is the books as the week began.
+// Whether each boat fished on just those days when no gale held it, and every species on its ground
+// had allowance left in the morning. `monday` is the books as the week began.
 pub spec fn keep_to_closures(hauls: [Haul], monday: Books) -> Bool {
   every haul in hauls {
-    every day in 0..days_per_week {
-      (day < haul.days) == was_open(haul.trip.ground, day, hauls, monday)
+    haul.trip.days_held + haul.days <= days_per_week and every day in 0..days_per_week {
+      fished_on(day, haul)
+        == (day >= haul.trip.days_held and was_open(haul.trip.ground, day, hauls, monday))
     }
   }
 }
+
+// No ground ever reopens, so a haul's days come one after another, once the gale has let it go.
+spec fn fished_on(day: Int, haul: Haul) -> Bool {
+  haul.trip.days_held <= day < haul.trip.days_held + haul.days
+}
+
+// On how many of the days before this one no gale held the boat.
+spec fn free_days_before(day: Int, haul: Haul) -> Int { max(day - haul.trip.days_held, 0) }
 
 spec fn was_open(ground: Ground, day: Int, hauls: [Haul], monday: Books) -> Bool {
   every species: Species {
@@ -80,11 +90,18 @@ spec fn was_open(ground: Ground, day: Int, hauls: [Haul], monday: Books) -> Bool
 }
 
 spec fn caught_before(day: Int, hauls: [Haul], species: Species) -> Int {
-  hauls.sum(haul => min(haul.days, day) * haul.daily_catch(species))
+  hauls.sum(haul => min(haul.days, free_days_before(day, haul)) * haul.daily_catch(species))
 }
 
-// Plays one week of the plan in this sea, and returns a haul for each boat that was to sail.
-pub fn Books.fish_week(edit self, plan: Plan, week: Week, sea: Sea) -> List<Haul> {
+// Plays one week of the plan in this sea and this gale, and returns a haul for each boat that was
+// to sail.
+pub fn Books.fish_week(
+  edit self,
+  plan: Plan,
+  week: Week,
+  sea: Sea,
+  gale: Gale? = none,
+) -> List<Haul> {
   // Every fish counts, and each boat is paid for its own.
   claim every species: Species {
     @caught(species) == (old self).caught(species) + result.sum(haul => haul.weight(species))
@@ -108,33 +125,34 @@ pub fn Books.fish_week(edit self, plan: Plan, week: Week, sea: Sea) -> List<Haul
     }
   }
 
-  claim are_as_planned(result, plan, week)
+  claim are_as_planned(result, plan, week, gale)
   claim every haul in result { haul.is_from(sea) }
   claim keep_to_closures(result, old self)
 
-  // Nobody fishes a closed ground, and nobody loses a day on one that stays open.
+  // Nobody fishes a closed ground, and only a gale costs a day on one that stays open.
   claim every haul in result {
     if not (old self).is_open(haul.trip.ground) { haul.days == 0 }
   }
 
   claim every haul in result {
-    if @is_open(haul.trip.ground) { haul.days == days_per_week }
+    if @is_open(haul.trip.ground) { haul.days == days_per_week - haul.trip.days_held }
   }
 
-  var fleet = Boat.all.filter_map(boat => Haul.new(try trips.planned(plan, week, boat)))
+  var fleet = Boat.all.filter_map(boat => Haul.new(try trips.planned(plan, week, boat, gale)))
   for day in 0..days_per_week {
     invariant every haul in fleet {
-      if @is_open(haul.trip.ground) { haul.days == day }
+      if @is_open(haul.trip.ground) { haul.days == free_days_before(day, haul) }
     }
 
-    invariant every haul in fleet { haul.days <= day }
+    invariant every haul in fleet { haul.days <= free_days_before(day, haul) }
     invariant every species: Species {
       @caught(species) == (old self).caught(species) + fleet.sum(haul => haul.weight(species))
     }
 
     invariant every haul in fleet {
       every past in 0..day {
-        (past < haul.days) == was_open(haul.trip.ground, past, fleet, old self)
+        fished_on(past, haul)
+          == (past >= haul.trip.days_held and was_open(haul.trip.ground, past, fleet, old self))
       }
     }
 
@@ -144,7 +162,7 @@ pub fn Books.fish_week(edit self, plan: Plan, week: Week, sea: Sea) -> List<Haul
     }
 
     prove every ground: Ground { was_open(ground, day, fleet, old self) == @is_open(ground) }
-    @fish_day(edit fleet, sea)
+    @fish_day(day, edit fleet, sea)
 
     // Today's fishing doesn't change what had been caught by any morning so far.
     prove every past in 0..=day {
@@ -165,13 +183,13 @@ pub fn Books.fish_week(edit self, plan: Plan, week: Week, sea: Sea) -> List<Haul
 
 // Every boat goes by the books as they stood in the morning, so none is favored by its place in the
 // list.
-fn Books.fish_day(edit self, edit fleet: [Haul], sea: Sea) {
+fn Books.fish_day(edit self, day: Int, edit fleet: [Haul], sea: Sea) {
   claim every i in 0..fleet.size {
     fleet[i].trip == (old fleet)[i].trip
       and ((old fleet)[i].days == 0 or fleet[i].daily_catches == (old fleet)[i].daily_catches)
       and (fleet[i].is_from(sea) or not (old fleet)[i].is_from(sea))
       and fleet[i].days
-        == (old fleet)[i].days + if (old self).is_open(fleet[i].trip.ground) { 1 } else { 0 }
+        == (old fleet)[i].days + if (old self).lets_fish(fleet[i].trip, day) { 1 } else { 0 }
   }
 
   claim every species: Species {
@@ -206,11 +224,16 @@ fn Books.fish_day(edit self, edit fleet: [Haul], sea: Sea) {
         == morning.earned(boat) - (old fleet).sum(each => each.pay_for(boat))
     }
 
-    if morning.is_open(haul.trip.ground) {
+    if morning.lets_fish(haul.trip, day) {
       haul.add_day(sea)
       @enter_day(haul)
     }
   }
+}
+
+// Monday is day 0.
+fn Books.lets_fish(self, trip: Trip, day: Int) -> Bool {
+  day >= trip.days_held and @is_open(trip.ground)
 }
 
 fn Books.enter_day(edit self, haul: Haul) {

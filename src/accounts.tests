@@ -50,6 +50,21 @@ test "a boat that's shut out brings home the same haul from any sea" (seed: Int)
     == other_books.fish_week(Plan.habitual(), 0, sea_of(1))
 }
 
+test "a ground can close before the gale lets a boat go, and a day held isn't a day cut short" {
+  (days, is_cut_short) = each((5, true), (6, false))
+  var books = with_left(:redfish, 1)
+  fleet = books.fish_week(Plan.habitual(), 0, sea_of(1), Gale { center: :rost, days })
+  expect fleet.map(haul => haul.days) == [0, 0, 1, 1, 1]
+  expect fleet[0].is_cut_short() == is_cut_short and books.earned(:terna) == 0
+}
+
+test "while the whole fleet is held, the last of an allowance waits for the first boats out" {
+  var books = with_left(:redfish, 1), plan = Plan.habitual()
+  plan.weeks[0] = [Order { ground: :egga, net: :trawl }; boat_count]
+  fleet = books.fish_week(plan, 0, sea_of(1), Gale { center: :egga, days: 4 })
+  expect fleet.map(haul => haul.days) == [0, 0, 0, 1, 1]
+}
+
 test "the poorest boat sets the score, even with a loss" {
   books = Books { earnings: [900, 500, -20, 700, -20] }
   expect books.score() == -20 and books.poorest_boat() == :krykkja
@@ -62,15 +77,21 @@ fn total_landed(landings: [Landing], species: Species) -> Int {
   landings.filter(landing => landing.species == species).sum(landing => landing.weight)
 }
 
-test "a season agrees with a plain list of landings" (seed: Int, plan: Plan) {
-  sea = sea_of(seed)
+// Monday is day 1.
+fn is_held(boat: Boat, ground: Ground, day: Int, gale: Gale) -> Bool {
+  is_covered = [-1, 0, 1].any(step => Int(gale.center) + step == Int(ground))
+  is_covered and day <= if boat is :skarven | :havorn { gale.days / 2 } else { gale.days }
+}
+
+fn check_landings(sea: Sea, plan: Plan, gales: [Gale?; week_count]) {
   var books = Books.new(), landings = List<Landing>(), costs = Map<Boat, Int>()
   for week in 0..week_count {
-    for _ in 0..6 {
+    for day in 1..=6 {
       used_up = Species.all.filter(species => total_landed(landings, species) >= species.allowance)
       for boat in Boat.all {
         trip = trips.planned(plan, week, boat) else continue
         if used_up.any(species => trip.ground.reputation(species) > 0) { continue }
+        if gales[week] is some(gale) and is_held(boat, trip.ground, day, gale) { continue }
         costs.get_or_insert(boat, 0) += trip.daily_cost()
         for species in Species.all {
           landings.push(Landing { boat, species, weight: sea.daily_catch(trip, species) })
@@ -78,7 +99,7 @@ test "a season agrees with a plain list of landings" (seed: Int, plan: Plan) {
       }
     }
 
-    _ = books.fish_week(plan, week, sea)
+    _ = books.fish_week(plan, week, sea, gales[week])
     for species in Species.all {
       expect books.caught(species) == total_landed(landings, species)
     }
@@ -89,4 +110,16 @@ test "a season agrees with a plain list of landings" (seed: Int, plan: Plan) {
     sales = own.sum(landing => landing.weight * landing.species.price)
     expect books.earned(boat) == sales - (costs.get(boat) else 0)
   }
+}
+
+test "a season agrees with a plain list of landings" (seed: Int, plan: Plan) {
+  check_landings(sea_of(seed), plan, [none; week_count])
+}
+
+test "a season with gales agrees with a plain list of landings" (
+  seed: Int,
+  plan: Plan,
+  gales: [Gale?; week_count],
+) {
+  check_landings(sea_of(seed), plan, gales)
 }

@@ -25,7 +25,7 @@ pub fn put_headings(edit frame: Frame, row: Int) {
   put_right(edit frame, earnings_edge, row, "Earnings", faint)
 }
 
-// Writes the ranges for a full week.
+// Writes the ranges for all of the trip's possible days.
 pub fn put_forecast(edit frame: Frame, row: Int, chart: Chart, trip: Trip, style: Style) {
   for species in Species.all {
     (least, most) = chart.weight_range(trip, species)

@@ -171,32 +171,32 @@ pub fn Chart.daily_range(self, trip: Trip, species: Species) -> (Size, Size) {
   (daily_catch(usual, stock.low, luck.low), daily_catch(usual, stock.high, luck.high))
 }
 
-// Whether the haul is six days of this trip, in a sea that hasn't been ruled out.
-spec fn Chart.could_see_full_week(self, trip: Trip, haul: Haul) -> Bool {
+// Whether the haul is this trip with no day lost to a closure, in a sea that hasn't been ruled out.
+spec fn Chart.could_see_in_full(self, trip: Trip, haul: Haul) -> Bool {
   haul.trip == trip
-    and haul.days == days_per_week
+    and haul.days == days_per_week - trip.days_held
     and any sea: Sea { @allows(sea) and haul.is_from(sea) }
 }
 
-// The least and the most that the trip can catch in a full week.
+// The least and the most that the trip can catch, if its ground stays open.
 pub fn Chart.weight_range(self, trip: Trip, species: Species) -> (Int, Int) {
   claim every haul: Haul {
-    if @could_see_full_week(trip, haul) { result.0 <= haul.weight(species) <= result.1 }
+    if @could_see_in_full(trip, haul) { result.0 <= haul.weight(species) <= result.1 }
   }
 
   (least, most) = @daily_range(trip, species)
-  (least * days_per_week, most * fishery.days_per_week)
+  (least * trip.possible_days(), most * trip.possible_days())
 }
 
-// The least and the most that the trip can earn in a full week.
+// The least and the most that the trip can earn, if its ground stays open.
 pub fn Chart.earnings_range(self, trip: Trip) -> (Int, Int) {
   claim every haul: Haul {
-    if @could_see_full_week(trip, haul) { result.0 <= haul.pay_for(trip.boat) <= result.1 }
+    if @could_see_in_full(trip, haul) { result.0 <= haul.pay_for(trip.boat) <= result.1 }
   }
 
   least = trip.daily_earnings(species => @daily_range(trip, species).0)
   most = trip.daily_earnings(species => @daily_range(trip, species).1)
-  (least * days_per_week, most * fishery.days_per_week)
+  (least * trip.possible_days(), most * trip.possible_days())
 }
 
 // As the estimates narrow, no trip's forecast ever widens, at either end.

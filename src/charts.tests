@@ -63,7 +63,7 @@ test "many hauls close in on the real stock" {
 }
 
 test "a full week's haul and earnings are in their ranges" (seed: Int, trip: Trip) {
-  haul = fished(trip, sea_of(seed), days: 6)
+  haul = fished(trip, sea_of(seed), days: 6 - trip.days_held)
   for species in Species.all {
     (least, most) = Chart.new().weight_range(trip, species)
     expect least <= haul.weight(species) <= most
@@ -85,6 +85,22 @@ test "a trip's ranges run from the poorest stock and worst luck to the richest a
       6 * (492 * 18 + 1902 * 12 + 48 * 10 - 16_900),
       6 * (1723 * 18 + 6659 * 12 + 202 * 10 - 16_900),
     )
+}
+
+test "a gale shortens a trip's ranges, and leaves its worth alone" (trip: Trip, species: Species) {
+  (chart, calm, days) = (Chart.new(), Trip { ..trip, days_held: 0 }, 6 - trip.days_held)
+  (least, most) = chart.weight_range(calm, species)
+  expect chart.weight_range(trip, species) == (least / 6 * days, most / 6 * days)
+  (low, high) = chart.earnings_range(calm)
+  expect chart.earnings_range(trip) == (low / 6 * days, high / 6 * days)
+  expect chart.worth(trip) == chart.worth(calm)
+}
+
+test "one day fished teaches as much as six" (seed: Int, trip: Trip) {
+  var after_one = Chart.new(), after_six = Chart.new()
+  after_one.learn(fished(Trip { ..trip, days_held: 5 }, sea_of(seed), days: 1))
+  after_six.learn(fished(Trip { ..trip, days_held: 0 }, sea_of(seed), days: 6))
+  expect after_one == after_six
 }
 
 test "a trip's worth is its earnings for each kilogram of redfish" {

@@ -1,5 +1,5 @@
 // What a trip really brought up.
-import ./fishery { Boat, Days, Species, days_per_week, species_count }
+import ./fishery { Boat, Days, Species, species_count }
 import ./seas { Sea }
 import ./trips { Trip }
 
@@ -44,7 +44,8 @@ pub fn Haul.daily_catch(self, species: Species) -> Size { @daily_catches[Int(spe
 
 pub fn Haul.daily_earnings(self) -> Int { @trip.daily_earnings(species => @daily_catch(species)) }
 
-pub fn Haul.is_cut_short(self) -> Bool { @days < days_per_week }
+// Whether a closure cost the boat a day that it could otherwise have fished.
+pub fn Haul.is_cut_short(self) -> Bool { @days < @trip.possible_days() }
 
 pub fn Haul.weight(self, species: Species) -> Int { @days * @daily_catch(species) }
 

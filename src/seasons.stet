@@ -51,7 +51,8 @@ pub type Season {
   }
   // The reports hold the trips that the plan ordered, and what they caught in the real sea.
   claim every week, report in @reports {
-    are_as_planned(report.hauls, @plan, week) and every haul in report.hauls { haul.is_from(@sea) }
+    are_as_planned(report.hauls, @plan, week, none)
+      and every haul in report.hauls { haul.is_from(@sea) }
   }
   // Each week began with the books as the one before left them, and added its own catch to them.
   claim every week, report in @reports {

@@ -1,5 +1,6 @@
 // One boat's week on one ground: what it costs, and what it catches for a given stock and luck.
-import ./fishery { Boat, Ground, Net, Percent, Species, Week, boat_count }
+import ./fishery { Boat, Days, Ground, Net, Percent, Species, Week, boat_count, days_per_week }
+import ./gales { Gale }
 import ./plans { Plan }
 
 const daily_cost_per_mile = 20
@@ -16,17 +17,26 @@ pub type Neighbors = Int where 0 <= it < boat_count
 // The best that the tables allow is about 5,500 kg a day.
 pub type UsualCatch = Int where 0 <= it <= 10_000
 
-// `neighbors` counts the fleet's other boats on the same ground that week.
-pub data Trip { week: Week, boat: Boat, ground: Ground, net: Net, neighbors: Neighbors }
+pub data Trip {
+  week: Week,
+  boat: Boat,
+  ground: Ground,
+  net: Net,
+  // The fleet's other boats that are ordered to the same ground that week, held in port or not.
+  neighbors: Neighbors,
+  // A gale holds the boat in port for this many days, from Monday.
+  days_held: Days = 0,
+}
 
 // Returns the trip that the boat would make to this ground, if the others kept to the plan.
-pub fn considered(plan: Plan, week: Week, boat: Boat, ground: Ground) -> Trip {
+pub fn considered(plan: Plan, week: Week, boat: Boat, ground: Ground, gale: Gale? = none) -> Trip {
   neighbors = Boat.all.count(other => other != boat and plan.order(week, other).ground == ground)
-  Trip { week, boat, ground, net: plan.order(week, boat).net, neighbors }
+  days_held = gale?.days_held(boat, ground) else 0
+  Trip { week, boat, ground, net: plan.order(week, boat).net, neighbors, days_held }
 }
 
 // Returns none if the boat is to stay in port.
-pub fn planned(plan: Plan, week: Week, boat: Boat) -> Trip? {
+pub fn planned(plan: Plan, week: Week, boat: Boat, gale: Gale? = none) -> Trip? {
   claim result?.ground == plan.weeks[week][Int(boat)].ground
   claim if result is some(trip) {
     trip.week == week and trip.boat == boat and trip.net == plan.weeks[week][Int(boat)].net
@@ -36,7 +46,18 @@ pub fn planned(plan: Plan, week: Week, boat: Boat) -> Trip? {
     trip.neighbors == Boat.all.count(each => plan.weeks[week][Int(each)].ground == trip.ground) - 1
   }
 
-  considered(plan, week, boat, try plan.order(week, boat).ground)
+  claim if result is some(trip) {
+    trip.days_held == if gale is some(blowing) { blowing.days_held(boat, trip.ground) } else { 0 }
+  }
+
+  considered(plan, week, boat, try plan.order(week, boat).ground, gale)
+}
+
+// The days that the boat fishes if its ground stays open.
+pub fn Trip.possible_days(self) -> Days {
+  claim result + @days_held == 6
+
+  days_per_week - @days_held
 }
 
 pub fn Trip.daily_cost(self) -> Int {
