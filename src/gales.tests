@@ -6,7 +6,13 @@ fn weather_of(seed: Int) -> Weather {
   Weather.draw(edit rng)
 }
 
-fn all_gales() -> List<Gale> {
+// Puts these gales in the first weeks, and leaves the later ones.
+pub fn fit_weather(take weather: Weather, gales: [Gale]) -> Weather {
+  for week, gale in gales { weather.gales[week] = gale }
+  weather
+}
+
+pub fn all_gales() -> List<Gale> {
   Ground.all.flat_map(center => [3, 4, 5, 6].map(days => Gale { center, days }))
 }
 

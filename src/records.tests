@@ -10,8 +10,8 @@ import ./seasons { Season, SeasonNumber }
 // What each boat earned, and what was left of each allowance.
 data Outcome { earned: List<Int>, left: List<Int> }
 
-fn outcome_of(number: SeasonNumber, plan: Plan) -> Outcome {
-  var season = Season.new(number)
+fn outcome_of(number: SeasonNumber, plan: Plan, has_gales: Bool = false) -> Outcome {
+  var season = Season.new(number, has_gales)
   season.revise(plan)
   season.play_to_end()
   Outcome {
@@ -65,5 +65,22 @@ test "a tour in company gives its result on record" {
   expect outcome_of(99_999, tour(:seine, spacing: 0)) == Outcome {
     earned: [164_220, 132_888, 162_540, 183_864, 33_756],
     left: [98_078, 108_552, 166_436, 1498],
+  }
+}
+
+test "a season with gales gives its result on record" {
+  expect outcome_of(7, Plan.habitual(), has_gales: true) == Outcome {
+    earned: [289_236, 723_888, 81_642, 929_158, 702_236],
+    left: [112_432, 128_827, 124_039, -361],
+  }
+
+  expect outcome_of(2, tour(:seine, spacing: 1), has_gales: true) == Outcome {
+    earned: [462_970, 287_252, 234_620, 556_900, 549_852],
+    left: [107_274, 78_788, 140_975, 3175],
+  }
+
+  expect outcome_of(99_999, tour(:seine, spacing: 0), has_gales: true) == Outcome {
+    earned: [73_766, 69_342, 88_326, 147_628, 32_044],
+    left: [123_565, 125_776, 173_663, 2505],
   }
 }

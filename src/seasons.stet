@@ -1,8 +1,10 @@
-// One season, from the first plan to the final score. The real sea is private to this module.
+// One season, from the first plan to the final score. The real sea, and the gales that haven't been
+// announced, are private to this module.
 import random
 import ./accounts { Books, are_as_planned, keep_to_closures }
 import ./charts { Chart, count_fished, leaves_possible }
 import ./fishery { Boat, Ground, Percent, Species, Week, week_count }
+import ./gales { Gale, Weather, weather_rng }
 import ./hauls { Haul }
 import ./plans { Plan }
 import ./projections { Outlook, project }
@@ -11,13 +13,15 @@ import ./seas { Estimate, Sea, stock_bounds }
 // What a boat has to earn in a season for its crew to live on.
 pub const living = 750_000
 
-// A season's number seeds its sea, so it can be played again. Projections are seeded with 0, so a
-// season with that number would have its real sea among the imagined ones.
+// A season's number seeds its sea and its gales, so it can be played again. Projections are seeded
+// with 0, so a season with that number would have its real sea among the imagined ones.
 pub type SeasonNumber = Int where it >= 1, "must be 1 or more"
 
 pub type Season {
   pub readonly number: SeasonNumber,
   sea: Sea,
+  // A calm season has none.
+  weather: Weather?,
   pub readonly plan: Plan,
   pub readonly books: Books,
   pub readonly chart: Chart,
@@ -51,7 +55,7 @@ pub type Season {
   }
   // The reports hold the trips that the plan ordered, and what they caught in the real sea.
   claim every week, report in @reports {
-    are_as_planned(report.hauls, @plan, week, none)
+    are_as_planned(report.hauls, @plan, week, report.gale)
       and every haul in report.hauls { haul.is_from(@sea) }
   }
   // Each week began with the books as the one before left them, and added its own catch to them.
@@ -65,7 +69,16 @@ pub type Season {
         == report.books_before.caught(species) + report.weight(species)
     }
   }
-  // No boat fished a closed ground, or was kept from an open one, on any day.
+  // Each week had the gale that was drawn for it, unless it began with every ground closed.
+  claim every week, report in @reports {
+    report.gale
+      == if Ground.all.any(ground => report.books_before.is_open(ground)) {
+        @weather?.gale(week)
+      } else {
+        none
+      }
+  }
+  // On no day did a boat fish a closed ground or in a gale, and nothing else kept one from fishing.
   claim every report in @reports { keep_to_closures(report.hauls, report.books_before) }
   claim every method { @continues(old self) }
 
@@ -74,13 +87,20 @@ pub type Season {
 pub spec fn Season.continues(self, earlier: Season) -> Bool {
   @number == earlier.number
     and @sea == earlier.sea
+    and @weather == earlier.weather
     and earlier.reports.is_prefix_of(@reports)
     and (every week in 0..earlier.reports.size { @plan.weeks[week] == earlier.plan.weeks[week] })
     and @chart.is_within(earlier.chart)
 }
 
 // A week that has been played.
-pub data Report { hauls: List<Haul>, chart_before: Chart, books_before: Books, books_after: Books }
+pub data Report {
+  gale: Gale?,
+  hauls: List<Haul>,
+  chart_before: Chart,
+  books_before: Books,
+  books_after: Books,
+}
 
 // Returns none if the plan kept the boat in port.
 pub fn Report.haul_of(self, boat: Boat) -> Haul? {
@@ -98,14 +118,34 @@ spec fn Report.pay_for(self, boat: Boat) -> Int { @hauls.sum(haul => haul.pay_fo
 
 pub data AlreadyPlayed { week: Week }
 
-pub fn Season.new(number: SeasonNumber) -> Season {
-  var rng = random.new(number)
+pub fn Season.new(number: SeasonNumber, has_gales: Bool = false) -> Season {
+  claim result.has_gales() == has_gales
+
+  var rng = random.new(number), gale_rng = weather_rng(number)
   sea = Sea.draw(edit rng, (_, species) => Estimate { bounds: stock_bounds(species) })
-  Season { number, sea, plan: Plan.habitual(), books: Books.new(), chart: Chart.new(), reports: [] }
+  Season {
+    number,
+    sea,
+    weather: if has_gales { Weather.draw(edit gale_rng) } else { none },
+    plan: Plan.habitual(),
+    books: Books.new(),
+    chart: Chart.new(),
+    reports: [],
+  }
 }
+
+pub fn Season.has_gales(self) -> Bool { @weather is not none }
 
 // Returns none when the season is over.
 pub fn Season.next_week(self) -> Week? { Week.of(@reports.size) }
+
+// The gale that has been announced, which is the next week's.
+pub fn Season.gale(self) -> Gale? {
+  claim (result is not none)
+    == (@has_gales() and not @is_over() and Ground.all.any(ground => @books.is_open(ground)))
+
+  @books.gale_from(@weather, try @next_week())
+}
 
 pub fn Season.is_over(self) -> Bool { @next_week() is none }
 
@@ -180,13 +220,15 @@ pub fn Season.play_week(edit self) -> Week {
   claim result == old @reports.size
   claim @reports.size == result + 1 and @reports[..result] == old @reports
   claim @plan == old @plan and @sea == old @sea
+  claim @reports[result].gale == (old self).gale()
   claim @reports[result].chart_before == old @chart
   claim @chart.is_within(old @chart)
 
   week = @reports.size
   books_before = @books
   chart_before = @chart
-  hauls = @books.fish_week(@plan, week, @sea)
+  gale = @gale()
+  hauls = @books.fish_week(@plan, week, @sea, gale)
   for at, haul in hauls {
     invariant @chart.allows(@sea) and @chart.is_learned_from(chart_before, hauls[..at])
     invariant every ground: Ground {
@@ -197,7 +239,7 @@ pub fn Season.play_week(edit self) -> Week {
     @chart.learn(haul)
   }
 
-  @reports.push(Report { hauls, chart_before, books_before, books_after: @books })
+  @reports.push(Report { gale, hauls, chart_before, books_before, books_after: @books })
   week
 }
 

@@ -1,3 +1,4 @@
+import ./gales { fit_weather }
 import ./plans { Order }
 import ./seas { fit_sea }
 
@@ -13,6 +14,24 @@ pub fn twin_season(season: Season, number: SeasonNumber, reports: [Report]) -> S
   hauls = reports.flat_map(report => copy report.hauls)
   Season { ..season, number, sea: fit_sea(Season.new(number).sea, hauls) }
 }
+
+// A season whose first gales are these. The ticket's cases have season 7's stocks and luck.
+pub fn season_with(gales: [Gale], number: SeasonNumber = 7) -> Season {
+  season = Season.new(number, has_gales: true)
+  Season { ..season, weather: season.weather.map(weather => fit_weather(weather, gales)) }
+}
+
+// The redfish runs out in week 3, whose gale lasts for these days.
+pub fn season_in_third_gale(days: Int) -> Season {
+  north = Gale { center: :nordkapp, days: 3 }
+  var season = season_with([north, north, Gale { center: :rost, days }])
+  for _ in 0..2 { _ = season.play_week() }
+  season
+}
+
+fn days_in(report: Report) -> List<Int> { report.hauls.map(haul => haul.days) }
+
+fn earnings_of(season: Season) -> List<Int> { Boat.all.map(boat => season.books.earned(boat)) }
 
 test "a season has eight weeks" {
   season = played_out(1, Plan.habitual())
@@ -76,4 +95,67 @@ test "a crew that has lost money lacks more than a living" {
   _ = season.play_week()
   expect season.books.earned(:terna) == -9984 and season.books.left(:redfish) == 6898
   expect season.needed_worth() == 546  // Without the loss, it would be 544.
+}
+
+test "a gale holds the boats on three grounds, and a big boat for half as long" {
+  var season = season_with([Gale { center: :vestfjord, days: 5 }])
+  _ = season.play_week()
+  expect days_in(season.reports[0]) == [1, 1, 6, 4, 6]
+  expect earnings_of(season) == [10_462, 29_422, 92_340, 290_312, 247_152]
+  expect season.books.left(:redfish) == 4922 and season.needed_worth() == 626
+}
+
+test "a boat that's held all week earns and learns nothing, and still crowds its ground" {
+  (ground, earned) = each((some(Ground.rost), 105_582), (none, 127_338))
+  var season = season_with([Gale { center: :rost, days: 6 }]), plan = Plan.habitual()
+  plan.set(0, :skarven, Order { ground: :rost, net: :trawl })
+  plan.set(0, :lunde, Order { ground, net: :gillnet })
+  season.revise(plan)
+  _ = season.play_week()
+  expect season.books.earned(:terna) == 0 and season.books.earned(:lunde) == 0
+  expect season.reports[0].haul_of(:skarven)?.days == 3 and season.books.earned(:skarven) == earned
+  expect season.chart.stock(:rost, :redfish) != stock_bounds(:redfish)
+  expect not season.has_fished(:vestfjord)
+  for species in Species.all {
+    expect season.chart.stock(:vestfjord, species) == stock_bounds(species)
+  }
+}
+
+test "a boat that a gale has held fishes until its ground closes" {
+  var season = season_in_third_gale(days: 3)
+  for report in season.reports { expect days_in(report) == [6, 6, 3, 6, 5] }
+  expect season.books.left(:redfish) == 1130
+  season.play_to_end()
+  expect days_in(season.reports[2]) == [1, 1, 4, 4, 4]
+  expect earnings_of(season) == [196_946, 499_128, 188_118, 1_049_832, 609_950]
+}
+
+test "a gale can outlast the redfish, and the weeks that then pass have none" {
+  var season = season_in_third_gale(days: each(5, 6))
+  _ = season.play_week()
+  expect days_in(season.reports[2])[..2] == [0, 0] and season.gale() is none
+  season.play_to_end()
+  expect season.books.score() == 178_488
+  expect season.reports[3..].all(report => report.gale is none)
+}
+
+test "a season with gales has the sea of the calm one, which has no gale" (number: SeasonNumber) {
+  expect Season.new(number, has_gales: true).sea == Season.new(number).sea
+  expect Season.new(number).gale() is none
+}
+
+test "each week's gale is the one announced, whether the fleet fishes or stays in port" (
+  number: SeasonNumber,
+  plan: Plan,
+) {
+  var fishing = Season.new(number, has_gales: true), idle = Season.new(number, has_gales: true)
+  fishing.revise(plan)
+  idle.revise(Plan { weeks: [[Order { ground: none, net: :seine }; 5]; 8] })
+  while not fishing.is_over() and not fishing.books.is_every_ground_closed() {
+    announced = fishing.gale()
+    expect announced is not none and idle.gale() == announced
+    week = fishing.play_week()
+    _ = idle.play_week()
+    expect fishing.reports[week].gale == announced
+  }
 }
