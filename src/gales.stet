@@ -47,3 +47,8 @@ pub fn Weather.draw(edit rng: Rng) -> Weather {
 }
 
 pub fn Weather.gale(self, week: Week) -> Gale { @gales[week] }
+
+pub fn Weather.with_gale(take self, week: Week, gale: Gale) -> Weather {
+  @gales[week] = gale
+  self
+}

@@ -7,6 +7,7 @@ import screen_io { ScreenIo }
 import terminal
 import extra/term_ui as ui
 import ./app { App }
+import ./gales { Weather }
 import ./projections { project }
 import ./seas { Sea }
 import ./seasons { Season, SeasonNumber }
@@ -17,6 +18,9 @@ import ./view
 claim never uses Sea.stock except [project, Season.play_week]
 claim never uses Sea.luck except [project, Season.play_week]
 claim never uses Season.play_week except [App.sail]
+
+// A gale is looked up only to announce it, or in the weather that a projection has imagined.
+claim never uses Weather.gale except [project, Season.gale]
 
 // Plan a season for five boats that share their fishing allowances.
 data Options {

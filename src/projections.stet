@@ -1,9 +1,11 @@
 // Projects the rest of the season by playing the plan in many imagined seas, by the same rules as
-// the real one. Each is drawn from the chart, and this module is never given the real sea.
+// the real one. Each is drawn from the chart, and this module is never given the real sea, or
+// any gale but the one that has been announced.
 import random
 import ./accounts { Books }
 import ./charts { Chart }
 import ./fishery { Boat, Species, Week, boat_count, species_count, week_count }
+import ./gales { Gale, Weather, weather_rng }
 import ./plans { Plan }
 import ./seas { Sea }
 
@@ -14,7 +16,7 @@ const sea_count = 500
 // A range leaves out this many outcomes at each end, so about nine seasons in ten fall inside it.
 const outliers = 24
 
-// The seed never changes, so a projection moves only when the plan or the chart does.
+// The seed never changes, so a projection moves only when the plan, the chart or the gale does.
 const imagination_seed = 0
 
 pub data Range { low: Int, middle: Int, high: Int }
@@ -32,20 +34,31 @@ data Future {
   is_cut_short: [[Bool; boat_count]; week_count] = [[false; boat_count]; week_count],
 }
 
-pub fn project(plan: Plan, weeks_played: Size, books: Books, chart: Chart) -> Outlook {
-  var rng = random.new(imagination_seed), futures = List<Future>()
+// `gale` is the next week's. If there's none, the season is calm or the fishing is over, so no
+// later ones are imagined.
+pub fn project(
+  plan: Plan,
+  weeks_played: Size,
+  books: Books,
+  chart: Chart,
+  gale: Gale? = none,
+) -> Outlook {
+  var rng = random.new(imagination_seed), gale_rng = weather_rng(imagination_seed)
+  var futures = List<Future>()
   for _ in 0..sea_count {
     sea = Sea.draw(edit rng, (ground, species) => chart.estimate(ground, species))
-    futures.push(play_out(plan, weeks_played, books, sea))
+    weather = gale.map(announced => Weather.draw(edit gale_rng).with_gale(weeks_played, announced))
+    futures.push(play_out(plan, weeks_played, books, sea, weather))
   }
 
   Outlook { futures }
 }
 
-fn play_out(plan: Plan, weeks_played: Size, books: Books, sea: Sea) -> Future {
+fn play_out(plan: Plan, weeks_played: Size, books: Books, sea: Sea, weather: Weather?) -> Future {
   var future = Future { books }
   for week in weeks_played..week_count {
-    for haul in future.books.fish_week(plan, week, sea) {
+    gale = future.books.gale_from(weather, week)
+    for haul in future.books.fish_week(plan, week, sea, gale) {
       future.is_cut_short[week][Int(haul.trip.boat)] = haul.is_cut_short()
     }
 
@@ -63,7 +76,8 @@ pub fn Outlook.odds_of(self, happens: fn(Books) -> Bool) -> Odds {
   odds(@futures.count(future => happens(future.books)))
 }
 
-// The chance that a closed ground costs this boat a day or more, in a week that's still ahead.
+// The chance that a closed ground costs this boat a day or more that it could otherwise have
+// fished, in a week that's still ahead.
 pub fn Outlook.odds_of_closure(self, week: Week, boat: Boat) -> Odds {
   odds(@futures.count(future => future.is_cut_short[week][Int(boat)]))
 }

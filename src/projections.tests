@@ -1,7 +1,8 @@
 import ./fishery { Ground, Net }
+import ./gales { all_gales }
 import ./help_page
 import ./plans { Order }
-import ./seasons { Season, SeasonNumber }
+import ./seasons { Season, SeasonNumber, season_in_third_gale, season_with }
 
 fn all_at_home_with(net: Net) -> Plan {
   var plan = Plan.habitual()
@@ -179,10 +180,11 @@ data Tally { under_low: Int = 0, under_middle: Int = 0, over_middle: Int = 0, ov
 // over it. The limits are over four standard deviations from that.
 test "projections lean neither way, whatever the plan and however much has been learned" {
   set_time_limit(120s)
-  weeks_played = each(1, 2, 3, 5, 7)
+  (weeks_played, has_gales) =
+    each([1, 2, 3, 5, 7].map(weeks => (weeks, false)) + [(0, true), (3, true)])
   var rng = random.new(-weeks_played), tallies = [Tally {}; 10]
   for seed in 1..=800 {
-    var season = Season.new(seed)
+    var season = Season.new(seed, has_gales)
     season.revise(steady_plan(edit rng))
     for _ in 0..weeks_played { _ = season.play_week() }
     imagined = season.outlook().futures.map(future => figures_of(future.books))
@@ -215,12 +217,49 @@ test "before any haul, each range of each plan holds about nine real seasons in 
   for _ in 0..60 {
     plan = steady_plan(edit rng)
     outlook = project(plan, 0, Books.new(), Chart.new())
-    real = seas.map(sea => figures_of(play_out(plan, 0, Books.new(), sea).books))
+    real = seas.map(sea => figures_of(play_out(plan, 0, Books.new(), sea, none).books))
     for at in 0..10 {
       range = outlook.range_of(books => figures_of(books)[at])
       expect real.count(figures => range.low <= figures[at] <= range.high) >= 1680
     }
   }
+}
+
+// This is for the same reason. Each plan meets another of the 24 gales in its first week.
+test "before any haul, each range holds about nine real seasons with gales in ten" {
+  set_time_limit(120s)
+  var rng = random.new(-2)
+  for gale in all_gales() {
+    plan = steady_plan(edit rng)
+    outlook = project(plan, 0, Books.new(), Chart.new(), gale)
+    real = List.filled_by(1000, at => {
+      var season = season_with([gale], number: at + 1)
+      season.revise(plan)
+      season.play_to_end()
+      figures_of(season.books)
+    })
+
+    for at in 0..10 {
+      range = outlook.range_of(books => figures_of(books)[at])
+      expect 840 <= real.count(figures => range.low <= figures[at] <= range.high) <= 960
+    }
+  }
+}
+
+test "the projection uses the announced gale, and no later one" (first: Gale, later: [Gale; 7]) {
+  outlook = season_with([first]).outlook()
+  expect season_with([first] + later).outlook() == outlook
+  expect outlook.redfish_left(0) != Season.new(7).outlook().redfish_left(0)
+}
+
+test "a boat that will be held all week risks no closure, and one that's let go too late does" {
+  expect season_in_third_gale(days: 6).outlook().odds_of_closure(2, :terna) == 0
+  expect season_in_third_gale(days: 5).outlook().odds_of_closure(2, :terna) >= 50
+}
+
+test "no gale is imagined once every ground is closed" {
+  outlook = season_in_third_gale(days: 3).outlook()
+  for boat in Boat.all { expect outlook.odds_of_closure(7, boat) == 100 }
 }
 
 test "no season's sea comes from the seed of the imagined ones" {
@@ -237,8 +276,9 @@ test "a projection agrees with a plain replay of the weeks ahead" (
   seed: SeasonNumber,
   plan: Plan,
   weeks_played: Week,
+  has_gales: Bool,
 ) {
-  var season = Season.new(seed)
+  var season = Season.new(seed, has_gales)
   season.revise(plan)
   for _ in 0..weeks_played { _ = season.play_week() }
   outlook = season.outlook()
@@ -248,11 +288,15 @@ test "a projection agrees with a plain replay of the weeks ahead" (
     seas.push(Sea.draw(edit rng, (ground, species) => season.chart.estimate(ground, species)))
   }
 
+  var gale_rng = random.stream(0, 1)
+  weathers = List.filled_by(500, _ => Weather.draw(edit gale_rng))
   for week in weeks_played..8 {
     var cut_short = List<Boat>()
     for at, sea in seas {
-      for haul in all_books[at].fish_week(plan, week, sea) {
-        if haul.days < 6 { cut_short.push(haul.trip.boat) }
+      var gale: Gale? = if week == weeks_played { season.gale() } else { weathers[at].gale(week) }
+      if not has_gales or Ground.all.all(each => not all_books[at].is_open(each)) { gale = none }
+      for haul in all_books[at].fish_week(plan, week, sea, gale) {
+        if haul.days + haul.trip.days_held < 6 { cut_short.push(haul.trip.boat) }
       }
     }
 

@@ -182,15 +182,17 @@ spec fn Season.shortfall(self) -> Int {
   Boat.all.sum(boat => if @books.earned(boat) < living { living - @books.earned(boat) } else { 0 })
 }
 
-pub fn Season.outlook(self) -> Outlook { project(@plan, @reports.size, @books, @chart) }
+pub fn Season.outlook(self) -> Outlook { project(@plan, @reports.size, @books, @chart, @gale()) }
 
-// Two fleets with the same plan and the same hauls have the same estimates, and get the same
-// projection, however their seas differ.
+// Two fleets with the same plan, the same hauls and the same gale drawn for the next week have the
+// same estimates, and get the same announcement and projection, however their seas and their later
+// gales differ.
 pub proof fn outlook_ignores_the_sea(a: Season, b: Season) {
   require a.plan == b.plan and a.reports.size == b.reports.size
   require every week in 0..a.reports.size { a.reports[week].hauls == b.reports[week].hauls }
+  require if a.next_week() is some(week) { a.weather?.gale(week) == b.weather?.gale(week) }
 
-  claim a.books == b.books and a.chart == b.chart
+  claim a.books == b.books and a.chart == b.chart and a.gale() == b.gale()
   claim if a.outlook() returns first {
     if b.outlook() returns second { first == second }
   }
