@@ -78,7 +78,7 @@ fn total_landed(landings: [Landing], species: Species) -> Int {
 }
 
 // Monday is day 1.
-fn is_held(boat: Boat, ground: Ground, day: Int, gale: Gale) -> Bool {
+pub fn is_held(boat: Boat, ground: Ground, day: Int, gale: Gale) -> Bool {
   is_covered = [-1, 0, 1].any(step => Int(gale.center) + step == Int(ground))
   is_covered and day <= if boat is :skarven | :havorn { gale.days / 2 } else { gale.days }
 }

@@ -3,10 +3,12 @@
 import random
 import extra/term_ui as ui
 import extra/tui { Color, Frame }
+import ./accounts { is_held }
 import ./app { App, app_showing }
 import ./balance { played_carefully }
 import ./charts { Chart }
 import ./fishery { Boat, Ground, Net, Species, Week }
+import ./gales { Gale }
 import ./hauls { Haul }
 import ./look { amount, money, money_range, span, weight, weight_range }
 import ./plans { Order, Plan }
@@ -55,8 +57,13 @@ fn sample_plans() -> List<Plan> {
   ]
 }
 
-fn season_after(number: SeasonNumber, plan: Plan, weeks_played: Int) -> Season {
-  var season = Season.new(number)
+fn season_after(
+  number: SeasonNumber,
+  plan: Plan,
+  weeks_played: Int,
+  has_gales: Bool = false,
+) -> Season {
+  var season = Season.new(number, has_gales)
   season.revise(plan)
   for _ in 0..weeks_played { _ = season.play_week() }
   season
@@ -103,6 +110,22 @@ fn earned_in(hauls: [Haul], boat: Boat) -> Int {
   own = hauls.filter(haul => haul.trip.boat == boat)
   sales = Species.all.sum(species => caught_in(own, species) * species.price)
   sales - own.sum(haul => haul.days * haul.trip.daily_cost())
+}
+
+// Returns none for a week whose gale is still secret.
+fn gale_of(season: Season, week: Week) -> Gale? {
+  if week < season.reports.size { return season.reports[week].gale }
+  if week == season.reports.size { season.gale() } else { none }
+}
+
+// The days on which no gale that the player knows of holds the boat.
+fn free_days(season: Season, week: Week, boat: Boat, ground: Ground) -> Int {
+  gale = gale_of(season, week) else return 6
+  [1, 2, 3, 4, 5, 6].count(day => not is_held(boat, ground, day, gale))
+}
+
+fn lost_a_day(season: Season, haul: Haul) -> Bool {
+  haul.days < free_days(season, haul.trip.week, haul.trip.boat, haul.trip.ground)
 }
 
 fn lowest(earned_by: fn(Boat) -> Int) -> Int {
@@ -265,7 +288,8 @@ fn check_grounds(lines: [Text], season: Season, week: Week, boat: Boat) {
 
 // `is_after_sailing` is for the page that follows the week, where each haul has its forecast.
 fn haul_lines(season: Season, week: Week, is_after_sailing: Bool) -> List<Text> {
-  var lines: List<Text> = ["The haul of week {week + 1}", "{catch_headings} Days"]
+  gale = gale_of(season, week).map(each => " {each.title()}") else ""
+  var lines: List<Text> = ["The haul of week {week + 1}{gale}", "{catch_headings} Days"]
   for boat in Boat.all {
     haul = season.reports[week].hauls.first_where(each => each.trip.boat == boat) else {
       lines.push("{boat.title} stayed in port")
@@ -273,8 +297,11 @@ fn haul_lines(season: Season, week: Week, is_after_sailing: Bool) -> List<Text> 
     }
 
     title = "{boat.title} {haul.trip.ground.title} {haul.trip.net.key}"
+    days = free_days(season, week, boat, haul.trip.ground)
     if haul.days == 0 {
-      lines.push("{title} was closed, so the boat lay in port")
+      lines.push(
+        "{title} was {if days == 0 { "stormbound" } else { "closed" }}, so the boat lay in port"
+      )
       continue
     }
 
@@ -286,8 +313,9 @@ fn haul_lines(season: Season, week: Week, is_after_sailing: Bool) -> List<Text> 
     lines.push("{title} {catches.join(" ")} {money(earned_in([haul], boat))} {haul.days}")
     if is_after_sailing {
       // This is the forecast that the player saw, before the haul narrowed it.
-      chart = season_after(season.number, season.plan, week).chart
-      lines.push("6-day forecast {forecast_of(haul.trip, chart)}")
+      chart = season_after(season.number, season.plan, week, season.has_gales()).chart
+      trip = Trip { ..haul.trip, days_held: 6 - days }
+      lines.push("{days}-day forecast {forecast_of(trip, chart)}")
     }
   }
 
@@ -402,13 +430,19 @@ fn check_estimates(lines: [Text], before: Chart, after: Chart) {
   }
 }
 
-fn check_report(number: SeasonNumber, plan: Plan, week: Week) {
-  before = season_after(number, plan, week)
-  after = season_after(number, plan, week + 1)
+fn check_report(number: SeasonNumber, plan: Plan, week: Week, has_gales: Bool) {
+  before = season_after(number, plan, week, has_gales)
+  after = season_after(number, plan, week + 1, has_gales)
   lines = screen_of(app_showing(after, :haul(week)))
   expected = haul_lines(after, week, is_after_sailing: true)
   expect lines[..expected.size].map(line => words_of(line)) == expected
   check_estimates(lines[expected.size..], before.chart, after.chart)
+
+  frame = frame_of(app_showing(after, :haul(week)))
+  for haul in after.reports[week].hauls.filter(each => each.days > 0) {
+    expect last_figure(frame, 2 + 2 * Int(haul.trip.boat)) is some((_, color))
+      and (color == :red) == lost_a_day(after, haul)
+  }
 
   // The news comes between the estimates and the keys.
   news = lines[expected.size + 8..lines.size - 1].join("")
@@ -423,11 +457,11 @@ fn check_report(number: SeasonNumber, plan: Plan, week: Week) {
 }
 
 test "the report's figures are right in every week of some sample seasons" {
-  check_report(1, each(sample_plans()), each(0..8))
+  check_report(1, each(sample_plans()), each(0..8), has_gales: each(false, true))
 }
 
 test "the report's figures are right for any plan" (number: SeasonNumber, plan: Plan, week: Week) {
-  check_report(number, plan, week)
+  check_report(number, plan, week, has_gales: each(false, true))
 }
 
 fn check_result(season: Season) {

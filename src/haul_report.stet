@@ -4,7 +4,7 @@ import ./catch_columns
 import ./charts { Chart }
 import ./fishery { Boat, Ground, Species, Week }
 import ./hauls { Haul }
-import ./look { danger, faint, plain, put_right, strong }
+import ./look { danger, faint, plain, put_right, stormy, strong }
 import ./seas { Bounds, stock_bounds }
 import ./seasons { Report }
 
@@ -18,12 +18,12 @@ const gauge_gap = 3
 // The page that follows a week's fishing. `chart` is what the fleet knows now.
 pub fn draw_page(week: Week, report: Report, chart: Chart) -> Frame {
   var page = Frame.new((look.columns, look.rows))
-  put_headings(edit page, 0, week)
+  put_headings(edit page, 0, week, report)
   for boat in Boat.all {
     row = 2 + 2 * Int(boat)
     put_boat(edit page, row, boat, report.haul_of(boat))
     if report.haul_of(boat) is some(haul) and haul.days > 0 {
-      page.put(trip_column, row + 1, "6-day forecast", faint)
+      page.put(trip_column, row + 1, "{haul.trip.possible_days()}-day forecast", faint)
       catch_columns.put_forecast(edit page, row + 1, report.chart_before, haul.trip, faint)
     }
   }
@@ -36,14 +36,18 @@ pub fn draw_page(week: Week, report: Report, chart: Chart) -> Frame {
 
 // The hauls alone, for looking back from the planner.
 pub fn draw_panel(edit frame: Frame, top: Int, week: Week, report: Report) {
-  put_headings(edit frame, top, week)
+  put_headings(edit frame, top, week, report)
   for boat in Boat.all {
     put_boat(edit frame, top + 2 + Int(boat), boat, report.haul_of(boat))
   }
 }
 
-fn put_headings(edit frame: Frame, top: Int, week: Week) {
+fn put_headings(edit frame: Frame, top: Int, week: Week, report: Report) {
   look.put_rule(edit frame, top, "The haul of week {week + 1}")
+  if report.gale is some(gale) {
+    put_right(edit frame, days_edge, top, " {gale.title()}", stormy)
+  }
+
   catch_columns.put_headings(edit frame, top + 1)
   put_right(edit frame, days_edge, top + 1, "Days", faint)
 }
@@ -54,6 +58,10 @@ fn put_boat(edit frame: Frame, row: Int, boat: Boat, outcome: Haul?) {
 
   trip = haul.trip
   frame.put(trip_column, row, "{trip.ground.title} {trip.net.key}", look.ground_style(trip.ground))
+  if trip.possible_days() == 0 {
+    return frame.append("  was stormbound, so the boat lay in port", stormy)
+  }
+
   if haul.days == 0 {
     return frame.append("  was closed, so the boat lay in port", danger)
   }

@@ -12,6 +12,7 @@ pub const strong = Style { bold: true }
 pub const good = Style { color: :green }
 pub const caution = Style { color: :yellow }
 pub const danger = Style { color: :red, bold: true }
+pub const stormy = Style { color: :cyan }
 
 // Risks are in percent.
 pub const notable_risk = 10

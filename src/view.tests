@@ -1,4 +1,7 @@
 // A Session runs the view with no terminal.
+import ./app { app_showing }
+import ./gales { Gale }
+import ./seasons { season_in_third_gale, season_with }
 
 const up = "\x1b[A"
 const down = "\x1b[B"
@@ -49,8 +52,10 @@ fn orders_after(keys: Str, boat: Str) -> Text {
 }
 
 // Returns the first line of the screen that starts with `start`, with single spaces between words.
-fn line_after(keys: Str, start: Str) -> Text {
-  lines = frame_after(keys).text().lines().map(line => line.words().list().join(" "))
+fn line_after(keys: Str, start: Str) -> Text { line_of(frame_after(keys), start) }
+
+fn line_of(frame: Frame, start: Str) -> Text {
+  lines = frame.text().lines().map(line => line.words().list().join(" "))
   lines.first_where(line => line.starts_with(start)) else "no line starts with {start}"
 }
 
@@ -337,4 +342,46 @@ test "while the terminal is too small to show the question, y doesn't sail, and 
   session.resize((79, 24))
   _ = press("q", edit session, edit state)
   expect session.has_quit()
+}
+
+// Presses keys on the table of a season, with Terna's next week selected.
+fn frame_in(season: Season, keys: Str, size: (Int, Int) = (80, 24)) -> Frame {
+  var state = app_showing(season, :planner, season.reports.size), session = ui.Session.new(size)
+  press(keys, edit session, edit state)
+}
+
+fn five_day_gale() -> Season { season_with([Gale { center: :vestfjord, days: 5 }]) }
+
+fn six_day_gale() -> Season { season_with([Gale { center: :rost, days: 6 }]) }
+
+// Returns each boat's Days in a report, with ! if it's red.
+fn days_in(report: Frame) -> List<Text> {
+  [2, 4, 6, 8, 10].map(row => {
+    days = report.runs()[row].last_where(run => not run.text.is_blank()) else panic("it's blank")
+    days.text.trim() + if days.style.color == :red { "!" } else { "" }
+  })
+}
+
+test "the report names its gale, and has the forecasts for the days that it left" {
+  report = frame_in(five_day_gale(), sail)
+  expect line_of(report, "The haul").ends_with("─ Gale: Røstbanken to Egga, 5 days")
+  expect line_of(report, "4-day forecast").ends_with(" 76…442k")
+  expect days_in(report) == ["1", "1", "6", "4", "6"]
+  expect line_of(frame_in(five_day_gale(), "{play}h"), "The haul") == line_of(report, "The haul")
+}
+
+test "Days is red where a closure cost a day" {
+  expect days_in(frame_in(season_in_third_gale(days: 3), sail)) == ["1!", "1!", "4!", "4!", "4!"]
+}
+
+test "a boat held all week was stormbound, and one that was let go too late was closed" {
+  (season, keys, word) = each(
+    (six_day_gale(), "jjj1", "stormbound"),
+    (season_in_third_gale(days: 6), "", "stormbound"),
+    (season_in_third_gale(days: 5), "", "closed"),
+  )
+
+  report = frame_in(season, keys + sail)
+  expect line_of(report, "Terna") == "Terna Vestfjorden g was {word}, so the boat lay in port"
+  expect line_of(report, "Lunde") == "Lunde Røstbanken g was {word}, so the boat lay in port"
 }
