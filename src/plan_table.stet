@@ -62,6 +62,8 @@ fn draw_cell(edit frame: Frame, row: Int, state: App, week: Week, boat: Boat) {
   risk = closure_risk(state, week, boat)
   if risk >= look.notable_risk {
     frame.append(if risk >= look.likely_risk { "!" } else { "?" }, look.risk_style(risk))
+  } else if state.season.will_hold(week, boat) {
+    frame.append("~", look.stormy)
   }
 }
 

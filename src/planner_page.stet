@@ -32,8 +32,10 @@ pub fn draw(state: App, is_roomy: Bool) -> Frame {
   allowance_panel.draw(edit page, 9 + 2 * gap, state)
   if state.season.reports.get(state.week) is some(report) {
     haul_report.draw_panel(edit page, 14 + 3 * gap, state.week, report)
+    draw_gale(edit page, 21 + 3 * gap, state)  // The hauls' heading has their own week's gale.
   } else {
     ground_panel.draw(edit page, 14 + 3 * gap, state)
+    draw_gale(edit page, 14 + 3 * gap, state)
   }
 
   draw_advice(edit page, page.rows - 2, state)
@@ -52,6 +54,12 @@ fn draw_score(edit page: Frame, row: Int, state: App) {
   page.append(money_range(score.low, score.high), strong)
   page.append(". Odds that all make {money(living)}: ", plain)
   page.append("{odds}%", look.risk_style(100 - odds))
+}
+
+// The gale has its week in brackets, since another week may be selected.
+fn draw_gale(edit page: Frame, row: Int, state: App) {
+  (some(week), some(gale)) = (state.season.next_week(), state.season.gale()) else return
+  look.put_right(edit page, columns, row, " [{week + 1}] {gale.title()}", look.stormy)
 }
 
 fn draw_advice(edit page: Frame, row: Int, state: App) {

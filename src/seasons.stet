@@ -9,6 +9,7 @@ import ./hauls { Haul }
 import ./plans { Plan }
 import ./projections { Outlook, project }
 import ./seas { Estimate, Sea, stock_bounds }
+import ./trips
 
 // What a boat has to earn in a season for its crew to live on.
 pub const living = 750_000
@@ -145,6 +146,16 @@ pub fn Season.gale(self) -> Gale? {
     == (@has_gales() and not @is_over() and Ground.all.any(ground => @books.is_open(ground)))
 
   @books.gale_from(@weather, try @next_week())
+}
+
+// The announced gale, if it's this week's.
+pub fn Season.gale_in(self, week: Week) -> Gale? {
+  if @next_week() == week { @gale() } else { none }
+}
+
+// Whether the announced gale will hold the boat in this week, as the plan stands.
+pub fn Season.will_hold(self, week: Week, boat: Boat) -> Bool {
+  trips.planned(@plan, week, boat, @gale_in(week)) is some(trip) and trip.days_held > 0
 }
 
 pub fn Season.is_over(self) -> Bool { @next_week() is none }

@@ -2,7 +2,7 @@
 import extra/term_ui as ui
 import extra/tui { Frame, Key }
 import ./app { App }
-import ./fishery { Ground, Net, Week }
+import ./fishery { Boat, Ground, Net, Week }
 import ./haul_report
 import ./help_page
 import ./look { columns, rows, strong }
@@ -10,6 +10,10 @@ import ./planner_page
 import ./result_page
 import ./seas { Sea }
 import ./seasons { Season, SeasonNumber }
+
+// A dialog's usual width, and how much of that its border and padding take.
+const dialog_width = 50
+const dialog_margins = 4
 
 // This runs again after every key, so the state may only change inside a handler.
 pub fn show(edit state: App) {
@@ -64,7 +68,11 @@ fn handle_page_keys(edit state: App) {
 fn sail_dialog(edit state: App, week: Week) {
   proved require state.question == :sail(week)
 
-  ui.dialog("sail", "Sail week {week + 1}?", () => {
+  // The dialog grows wider rather than taller, so that it doesn't cover the gale's name.
+  warning = gale_warning(state.season, week)
+  width = max(dialog_width, warning.char_count() + dialog_margins)
+  ui.dialog("sail", "Sail week {week + 1}?", width: :fixed(width), () => {
+    if not warning.is_empty() { ui.text(warning, style: look.stormy) }
     ui.text("That can't be undone.")
     if ui.is_pressed(:char('y'), help: "sail") { state.sail() }
     if ui.is_pressed(:char('n'), help: "keep planning") or ui.is_pressed(:escape) {
@@ -74,6 +82,14 @@ fn sail_dialog(edit state: App, week: Week) {
     handle_quit_key(edit state)  // A dialog hides the keys outside it.
     ui.key_help()
   })
+}
+
+// This is empty if the gale will hold no boat.
+fn gale_warning(season: Season, week: Week) -> Text {
+  var names = Boat.all.filter(boat => season.will_hold(week, boat)).map(boat => boat.title)
+  last = names.pop() else return ""
+  others = if names.is_empty() { "" } else { "{names.join(", ")} and " }
+  "The gale will hold {others}{last}."
 }
 
 fn quit_dialog(edit state: App) {

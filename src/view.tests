@@ -385,3 +385,60 @@ test "a boat held all week was stormbound, and one that was let go too late was 
   expect line_of(report, "Terna") == "Terna Vestfjorden g was {word}, so the boat lay in port"
   expect line_of(report, "Lunde") == "Lunde Røstbanken g was {word}, so the boat lay in port"
 }
+
+// Returns the marks of one week's cells, with a space for a cell that has none.
+fn marks_in(table: Frame, week: Week) -> Text {
+  table.text().lines()[3..8].map(line => "{line.char_list()[14 + 6 * week]}").join("")
+}
+
+test "the table names the gale whichever cell is selected, and marks the orders that it will hold" {
+  table = frame_in(five_day_gale(), each("", "l", "jjl", "jjjjlllllll"))
+  expect table.text().lines()[14].ends_with("─ [1] Gale: Røstbanken to Egga, 5 days")
+  expect marks_in(table, 0) == "~~ ~ " and table.text().count("~") == 3
+}
+
+test "the gale's name leaves the longest heading whole" {
+  expect line_of(frame_in(six_day_gale(), "jjg"), "Krykkja in")
+    == "Krykkja in week 1, with a gillnet ── [1] Gale: Røstbanken to Vestfjorden, 6 days"
+}
+
+test "looking back shows that week's gale, and still names the announced one" {
+  table = frame_in(season_in_third_gale(days: 5), "hp", (80, each(24, 28)))
+  expect line_of(table, "The haul of week 2").ends_with("─ Gale: Fugløybanken to Nordkapp, 3 days")
+  expect line_of(table, "[3]") == "[3] Gale: Røstbanken to Vestfjorden, 5 days"
+  expect line_of(table, "Havørn Nordkapp").ends_with(" 5")
+  expect table.text().contains("That week has been played")
+}
+
+test "the mark and the question follow the plan" {
+  expect frame_in(five_day_gale(), "\r").text().contains("will hold Terna, Lunde and Skarven.")
+  expect marks_in(frame_in(five_day_gale(), "4"), 0) == " ~ ~ "
+  expect frame_in(five_day_gale(), "4ll\r").text().contains("will hold Lunde and Skarven.")
+  expect marks_in(frame_in(five_day_gale(), "4u"), 0) == "~~ ~ "
+  expect frame_in(five_day_gale(), "4jp\r").text().contains("will hold Skarven.")
+  expect not frame_in(five_day_gale(), "4jpjj5\r").text().contains("will hold")
+}
+
+test "the question can name the whole fleet without covering the gale's name" {
+  text = frame_in(five_day_gale(), "jj1jj1\r").text()
+  expect text.contains("The gale will hold Terna, Lunde, Krykkja, Skarven and Havørn.")
+  expect text.contains("That can't be undone.") and text.contains("y sail")
+  expect text.contains("[1] Gale: Røstbanken to Egga, 5 days")
+}
+
+test "a closure's mark comes before the gale's, and counts only the days that the gale leaves" {
+  late = frame_in(season_in_third_gale(days: 5), "")
+  expect marks_in(late, 2).starts_with("!!") and late.text().contains("Odds that a closed ground")
+  held = frame_in(season_in_third_gale(days: 6), "")
+  expect marks_in(held, 2).starts_with("~~") and not held.text().contains("Odds that a closed")
+}
+
+test "once every ground is closed, no gale is named for the weeks that pass" {
+  var state = app_showing(season_in_third_gale(days: 6), :planner, 2)
+  var session = ui.Session.new((80, 24))
+  expect press(play, edit session, edit state).text().contains("Your score is 178,488 kr")
+  expect marks_in(press(escape, edit session, edit state), 2) == "  !!!"
+  table = press("l", edit session, edit state)
+  expect not table.text().contains("Gale") and marks_in(table, 3) == "!!!!!"
+  expect line_of(table, "Terna Vestfjorden").contains("was closed")
+}
