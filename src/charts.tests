@@ -1,5 +1,5 @@
 import random
-import ./fishery { Boat }
+import ./fishery { Boat, Net }
 
 const trawl_at_egga = Trip { week: 0, boat: :krykkja, ground: :egga, net: :trawl, neighbors: 0 }
 
@@ -116,4 +116,22 @@ test "a trip's worth goes by the middle of what's been learned" {
 test "the thinnest trip on the cleanest ground still has a worth" (trip: Trip) {
   chart = Chart { stocks: [[Bounds { low: 20, high: 20 }; species_count]; ground_count] }
   expect chart.daily_guess(trip, :redfish) > 0
+}
+
+// In a gale's week, the list of grounds has just 8 cells for earnings and 5 for a Worth.
+test "no trip's earnings or worth are too wide for the list of grounds" {
+  (boat, net, wanted_stock) = (each(Boat.all), each(Net.all), each(60, 140))
+  (wanted, redfish) =
+    (Bounds { low: wanted_stock, high: wanted_stock }, Bounds { low: 20, high: 20 })
+  chart = Chart { stocks: [[wanted, wanted, wanted, redfish]; ground_count] }
+  for ground in Ground.all {
+    for week in 0..8 {
+      for neighbors in 0..5 {
+        trip = Trip { week, boat, ground, net, neighbors }
+        (low, high) = Chart.new().earnings_range(trip)
+        expect -99_000 <= low and high < 1_000_000
+        expect -9999 <= chart.worth(trip) <= 99_999
+      }
+    }
+  }
 }

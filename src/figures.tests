@@ -158,10 +158,14 @@ fn check_table(lines: [Text], season: Season) {
     expect line.starts_with(boat.title)
     for week in 0..8 {
       was_cut_short = hauls_of(season)
-        .any(haul => haul.trip.week == week and haul.trip.boat == boat and haul.days < 6)
+        .any(haul => haul.trip.week == week and haul.trip.boat == boat and lost_a_day(season, haul))
       risk = if week < played { 0 } else { outlook.odds_of_closure(week, boat) }
-      mark = if was_cut_short or risk >= 50 { "!" } else if risk >= 10 { "?" } else { " " }
       order = season.plan.weeks[week][Int(boat)]
+      will_be_held = week == played
+        and order.ground is some(ground)
+        and free_days(season, week, boat, ground) < 6
+      no_risk = if will_be_held { "~" } else { " " }
+      mark = if was_cut_short or risk >= 50 { "!" } else if risk >= 10 { "?" } else { no_risk }
       cell = order.ground.map(ground => "{ground.short_title} {order.net.key}") else "port "
       expect between(line, 9 + 6 * week, 15 + 6 * week) == cell + mark
     }
@@ -247,12 +251,19 @@ fn target_after(hauls: [Haul]) -> Int? {
   target
 }
 
+fn announcement(season: Season) -> Text {
+  season.gale().map(gale => "[{season.reports.size + 1}] {gale.title()}") else ""
+}
+
 fn check_grounds(lines: [Text], season: Season, week: Week, boat: Boat) {
   orders = season.plan.weeks[week]
   own = orders[Int(boat)]
   hauls = hauls_of(season)
-  expect words_of(lines[0]) == "{boat.title} in week {week + 1}, with a {own.net.title}"
-  expect words_of(lines[1]) == "Ground Run {catch_headings} Worth"
+  has_gale = gale_of(season, week) is not none
+  expect words_of(lines[0])
+    == "{boat.title} in week {week + 1}, with a {own.net.title} {announcement(season)}".trim_end()
+  expect words_of(lines[1])
+    == "Ground Run {if has_gale { "Days " } else { "" }}{catch_headings} Worth"
   for at, ground in Ground.all {
     line = words_of(lines[2 + at])
     title = (if own.ground == ground { ">" } else { "" }) + "{at + 1} {ground.title}"
@@ -268,7 +279,10 @@ fn check_grounds(lines: [Text], season: Season, week: Week, boat: Boat) {
     run = "{max(130 - 12 * weeks_to_peak.abs(), 70)}%" + ["↓", "*", "↑"][weeks_to_peak.sign() + 1]
     is_tried = hauls.any(haul => haul.trip.ground == ground and haul.days > 0)
     worth = "{season.chart.worth(trip)}" + if is_tried { "" } else { "?" }
-    expect line == "{title}{crowd} {run} {forecast_of(trip, season.chart)} {worth}"
+    days = free_days(season, week, boat, ground)
+    forecast = forecast_of(Trip { ..trip, days_held: 6 - days }, season.chart)
+    figures = if days == 0 { "Stormbound all week" } else { "{forecast} {worth}" }
+    expect line == "{title}{crowd} {run} {if has_gale { "{days} " } else { "" }}{figures}"
   }
 
   risk = season.outlook().odds_of_closure(week, boat)
@@ -340,7 +354,8 @@ fn check_colors(frame: Frame, target: Int?, is_showing_grounds: Bool) {
 
   if not is_showing_grounds { return }
   for row in 16..22 {
-    if frame.text().lines()[row].contains("Closed") { continue }
+    line = frame.text().lines()[row]
+    if line.contains("Closed") or line.contains("Stormbound") { continue }
     expect last_figure(frame, row) is some((worth, color))
       and color == if target is some(least) and worth >= least { :green } else { :yellow }
   }
@@ -358,15 +373,16 @@ fn check_planner(season: Season, week: Week, boat: Boat) {
   check_colors(frame_of(state), target, is_showing_grounds: week >= season.reports.size)
   if week < season.reports.size {
     expect lines[14..21].map(line => words_of(line)) == haul_lines(season, week, false)
+    expect frame_of(state).text().lines()[21].trim() == announcement(season)
   } else {
     check_grounds(lines[14..23], season, week, boat)
   }
 }
 
 test "the planner's figures are right in every week of some sample seasons" {
-  plan = each(sample_plans())
+  (plan, has_gales) = (each(sample_plans()), each(false, true))
   for played in 0..=8 {
-    season = season_after(1, plan, played)
+    season = season_after(1, plan, played, has_gales)
     for week in 0..8 { check_planner(season, week, Boat.all[(played + week) % 5]) }
   }
 }
@@ -388,6 +404,17 @@ test "the planner's figures are right for any plan" (
   boat: Boat,
 ) {
   check_planner(season_after(number, plan, played), week, boat)
+}
+
+test "the planner's figures are right for any plan with gales" (
+  number: SeasonNumber,
+  plan: Plan,
+  played: Week,
+  week: Week,
+  boat: Boat,
+) {
+  season = season_after(number, plan, played, has_gales: true)
+  for selected in [played, week] { check_planner(season, selected, boat) }
 }
 
 test "until a boat has fished, the planner is the same in every sea" (

@@ -1,13 +1,14 @@
 // Draws what the selected boat could catch on each ground, in the selected week and with its net.
 import extra/tui { Frame, Style }
 import ./app { App }
-import ./catch_columns
+import ./catch_columns { Layout }
 import ./fishery { Ground }
-import ./look { caution, danger, faint, good, plain, put_right, strong }
+import ./look { caution, danger, faint, good, plain, put_right, stormy, strong }
 import ./trips { Trip }
 
 const neighbors_column = 16
 const run_column = 19
+const days_column = 25
 const worth_edge = 79
 
 pub fn draw(edit frame: Frame, top: Int, state: App) {
@@ -15,14 +16,16 @@ pub fn draw(edit frame: Frame, top: Int, state: App) {
   look.put_rule(edit frame, top, "{state.boat.title} in week {state.week + 1}, with a {net.title}")
   frame.put(3, top + 1, "Ground", faint)
   frame.put(run_column + 1, top + 1, "Run", faint)
-  catch_columns.put_headings(edit frame, top + 1)
+  layout: Layout = if state.season.gale_in(state.week) is none { :usual } else { :after_days }
+  if layout is :after_days { frame.put(days_column - 1, top + 1, "Days", faint) }
+  catch_columns.put_headings(edit frame, top + 1, layout)
   put_right(edit frame, worth_edge, top + 1, "Worth", faint)
   for ground in Ground.all {
-    draw_ground(edit frame, top + 2 + Int(ground), state, ground)
+    draw_ground(edit frame, top + 2 + Int(ground), state, ground, layout)
   }
 }
 
-fn draw_ground(edit frame: Frame, row: Int, state: App, ground: Ground) {
+fn draw_ground(edit frame: Frame, row: Int, state: App, ground: Ground, layout: Layout) {
   season = state.season
   is_chosen = state.selected_order().ground == ground
   title_style = Style { ..look.ground_style(ground), bold: is_chosen }
@@ -33,13 +36,19 @@ fn draw_ground(edit frame: Frame, row: Int, state: App, ground: Ground) {
     return frame.put(run_column, row, "Closed: no {species.name} allowance is left", danger)
   }
 
-  trip = trips.considered(season.plan, state.week, state.boat, ground)
+  trip = trips.considered(season.plan, state.week, state.boat, ground, season.gale_in(state.week))
   if trip.neighbors > 0 {
     frame.put(neighbors_column, row, "+{trip.neighbors}", caution)
   }
 
   frame.put(run_column, row, "{trip.run()}%".pad_start(4) + trend(trip), plain)
-  catch_columns.put_forecast(edit frame, row, season.chart, trip, Style { bold: is_chosen })
+  if layout is :after_days {
+    days_style = if trip.days_held > 0 { stormy } else { plain }
+    frame.put(days_column, row, "{trip.possible_days()}", days_style)
+  }
+
+  if trip.possible_days() == 0 { return frame.append(" Stormbound all week", stormy) }
+  catch_columns.put_forecast(edit frame, row, season.chart, trip, Style { bold: is_chosen }, layout)
 
   worth = season.chart.worth(trip)
   is_enough = season.needed_worth() is some(needed) and worth >= needed

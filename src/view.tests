@@ -442,3 +442,34 @@ test "once every ground is closed, no gale is named for the weeks that pass" {
   expect not table.text().contains("Gale") and marks_in(table, 3) == "!!!!!"
   expect line_of(table, "Terna Vestfjorden").contains("was closed")
 }
+
+test "the grounds are forecast for the days that the gale leaves, in its week alone" {
+  table = frame_in(five_day_gale(), "")
+  expect line_of(table, "1 Røst") == "1 Røstbanken +1 106%↑ 1 0.4…1.4 - 0.3…1.1 5…105 8…48k 615?"
+  expect line_of(table, "4 Mal") == "4 Malangen 130%* 6 2.3…8.3 0.6…2.4 2.2…7.9 24…570 52…324k 745?"
+  expect frame_in(five_day_gale(), "l").runs()[15..22]
+    == frame_in(Season.new(7), "l").runs()[15..22]
+}
+
+test "a ground with no day left is stormbound, and stays untried" {
+  table = frame_in(six_day_gale(), "")
+  expect line_of(table, "1 Røst") == "1 Røstbanken +1 106%↑ 0 Stormbound all week"
+  expect line_of(table, ">2") == ">2 Vestfjorden 70%↑ 0 Stormbound all week"
+  expect line_of(table, "3 Egga").starts_with("3 Egga +1 118%↑ 6 ")
+
+  next = frame_in(six_day_gale(), "jjj1{play}l")
+  expect line_of(next, "2 Vest").ends_with("?") and not line_of(next, "1 Røst").ends_with("?")
+}
+
+test "a closed ground is listed as closed in a gale too, and a boat that's sent there is held" {
+  // The first seven gales pass the fleet by, so it uses up the haddock as in calm weather.
+  gales = List.filled(7, Gale { center: :rost, days: 6 }) + [Gale { center: :nordkapp, days: 6 }]
+  keys = chase_haddock + play.repeat(7)
+  table = frame_in(season_with(gales, number: 1), keys)
+  expect line_of(table, ">5") == ">5 Fugløybanken Closed: no haddock allowance is left"
+  expect marks_in(table, 7) == "~!~!!"
+
+  report = frame_in(season_with(gales, number: 1), keys + sail)
+  expect line_of(report, "Terna").contains("was stormbound")
+  expect line_of(report, "Havørn").contains("was closed")
+}
