@@ -32,8 +32,8 @@ pub type App {
   // Nothing that the player does, not even undo, reaches back into a week that has been played.
   claim every method { @season.continues(old @season) }
 
-pub fn App.new(season_number: SeasonNumber) -> App {
-  season = Season.new(season_number)
+pub fn App.new(season_number: SeasonNumber, has_gales: Bool = false) -> App {
+  season = Season.new(season_number, has_gales)
   App { season, outlook: season.outlook() }
 }
 

@@ -132,6 +132,10 @@ fn lowest(earned_by: fn(Boat) -> Int) -> Int {
   Boat.all.map(earned_by).min() else panic("there are five boats")
 }
 
+fn name_of(season: Season) -> Text {
+  "Season {season.number}" + if season.has_gales() { " with gales" } else { "" }
+}
+
 fn check_score(line: Str, season: Season) {
   if season.reports.size == 8 {
     score = lowest(boat => earned_in(hauls_of(season), boat))
@@ -365,7 +369,7 @@ fn check_planner(season: Season, week: Week, boat: Boat) {
   state = app_showing(season, :planner, week, boat)
   lines = screen_of(state)
   expect screen_of(state, height: 28) == lines
-  expect lines[0].ends_with(" Season {season.number}")
+  expect lines[0].ends_with(" {name_of(season)}")
   check_score(lines[1], season)
   check_table(lines[2..9], season)
   check_allowances(lines[9..14], season)
@@ -497,7 +501,7 @@ fn check_result(season: Season) {
   score = lowest(boat => earned_in(hauls, boat))
   poorest = Boat.all.filter(boat => earned_in(hauls, boat) == score)[0]
   poor = Boat.all.count(boat => earned_in(hauls, boat) < 750_000)
-  expect lines[0] == "Season {season.number} is over"
+  expect lines[0] == "{name_of(season)} is over"
   if poor == 0 {
     expect lines[1].starts_with("Every crew made a living.")
     expect lines[1].contains("would pay them all") == (score < 950_000)
@@ -538,7 +542,7 @@ test "the result's figures are right for the sample seasons, and for one that's 
 }
 
 test "the result's figures are right for any plan" (number: SeasonNumber, plan: Plan) {
-  check_result(season_after(number, plan, 8))
+  check_result(season_after(number, plan, 8, has_gales: each(false, true)))
 }
 
 test "the sample seasons have the cases that they're there for" {

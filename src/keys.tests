@@ -32,6 +32,7 @@ pub fn random_keys(seed: Int) -> List<Text> {
 
 data Model {
   number: SeasonNumber,
+  has_gales: Bool,
   // The last is the current plan, and the others are those that undo goes back through.
   plans: List<Plan>,
   played: Int = 0,
@@ -47,7 +48,7 @@ fn Model.plan(self) -> Plan { @plans[@plans.size - 1] }
 
 // What has happened depends on the sea and the plan alone, and not on how the player got there.
 fn Model.season(self) -> Season {
-  var season = Season.new(@number)
+  var season = Season.new(@number, @has_gales)
   season.revise(@plan())
   for _ in 0..@played { _ = season.play_week() }
   season
@@ -121,15 +122,15 @@ fn render(edit session: ui.Session, edit state: App) -> Frame {
   session.render((edit provider) => with ui.View = edit provider { view.show(edit state) })
 }
 
-fn check_keys(number: SeasonNumber, keys: [Text]) {
-  var state = App.new(number), session = ui.Session.new((80, 24))
-  var model = Model { number, plans: [Plan.habitual()] }
+fn check_keys(number: SeasonNumber, keys: [Text], has_gales: Bool = false) {
+  var state = App.new(number, has_gales), session = ui.Session.new((80, 24))
+  var model = Model { number, has_gales, plans: [Plan.habitual()] }
   _ = render(edit session, edit state)
   for key in keys {
     session.send_keys(key)
     screen = render(edit session, edit state).text()
     if key == "n" and model.page is :result {
-      model = Model { number: state.season.number, plans: [Plan.habitual()] }
+      model = Model { number: state.season.number, has_gales, plans: [Plan.habitual()] }
     } else {
       model.press(key)
     }
@@ -148,6 +149,10 @@ fn check_keys(number: SeasonNumber, keys: [Text]) {
 
 test "the keys agree with a plain model" (number: SeasonNumber, seed: Int) {
   check_keys(number, random_keys(seed))
+}
+
+test "the keys agree with the model in a season with gales" (number: SeasonNumber, seed: Int) {
+  check_keys(number, random_keys(seed), has_gales: true)
 }
 
 // These lead to every page and every question in season 1, where habit closes every ground in the
@@ -170,7 +175,7 @@ test "every key agrees with the model on every page, and under every question" {
 
 test "a whole season agrees with the model, with changes between the weeks" {
   season = keys_in("sfjsfjsfjsfjsf" + "4k5u{play}".repeat(8))
-  check_keys(1, season + [escape] + keys_in("1fu\rn2\ry"))
+  check_keys(1, season + [escape] + keys_in("1fu\rn2\ry"), has_gales: each(false, true))
 }
 
 test "a new season is one drawn at random" {

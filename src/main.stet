@@ -1,4 +1,4 @@
-// bycatch [SEASON]
+// bycatch [--gales] [SEASON]
 //
 // Plays The Fish You Didn't Want on the terminal.
 import cli
@@ -25,6 +25,7 @@ claim never uses Weather.gale except [project, Season.gale]
 // Plan a season for five boats that share their fishing allowances.
 data Options {
   season: SeasonNumber?,  // play the season with this number, and not a random one
+  gales: Bool,            // play a season with a gale in each week
 }
 
 Options is cli.Cli { season as "SEASON" }
@@ -49,7 +50,7 @@ fn run_on_screen(edit app: App) -> ui.Ending {
 
 fn main() -> u8 {
   options = cli.read<Options>("bycatch") catch e { return cli.report(e) }
-  var app = App.new(options.season else view.random_season_number())
+  var app = App.new(options.season else view.random_season_number(), options.gales)
   app.open_help()
   ending = run_on_screen(edit app) catch e {
     return io.report(1, "bycatch: can't use the terminal: {e}")
@@ -57,7 +58,7 @@ fn main() -> u8 {
 
   if app.season.is_over() {
     score = app.season.books.score().with_commas()
-    Console.print("Season {app.season.number}: the poorest boat earned {score} kr.")
+    Console.print("{app.season.title()}: the poorest boat earned {score} kr.")
   }
 
   match ending {

@@ -49,3 +49,21 @@ test "a season that isn't a number from 1 up is refused" {
   Env.arguments = [each("winter", "0", "-3")]
   expect main() == 2
 }
+
+test "--gales plays a season with gales, before the number or after it" {
+  run_as_written()
+  Env.arguments = each(["--gales", "7"], ["7", "--gales"]).map(word => copy word)
+  Stdin.after(1s, "\r" + "\ry\r".repeat(4) + "q")
+  expect main() == 0
+  expect Stdout.out.ends_with("Season 7 with gales: the poorest boat earned 81,642 kr.\n")
+}
+
+test "--gales needs no number, and a number alone has no gale" {
+  run_as_written()
+  argument = each("--gales", "7")
+  Env.arguments = [argument]
+  Stdin.after(1s, "\r")
+  Stdin.after(2s, "q")
+  expect main() == 0
+  expect Stdout.out.contains("Gale:") == (argument == "--gales")
+}

@@ -26,7 +26,7 @@ pub fn draw(state: App, is_roomy: Bool) -> Frame {
   gap = if is_roomy { 1 } else { 0 }
   var page = Frame.new((columns, rows + 4 * gap))
   page.put(0, 0, "THE FISH YOU DIDN'T WANT", strong)
-  look.put_right(edit page, columns, 0, "Season {state.season.number}", faint)
+  look.put_right(edit page, columns, 0, state.season.title(), faint)
   draw_score(edit page, 1, state)
   plan_table.draw(edit page, 2 + gap, state)
   allowance_panel.draw(edit page, 9 + 2 * gap, state)

@@ -14,7 +14,7 @@ const kroner_per_cell = 30_000
 pub fn draw(season: Season) -> Frame {
   var page = Frame.new((look.columns, look.rows))
   books = season.books
-  look.put_rule(edit page, 0, "Season {season.number} is over")
+  look.put_rule(edit page, 0, "{season.title()} is over")
   page.put(0, 2, verdict(season), if season.is_won() { good } else { danger })
   page.put(0, 3, "Your score is {books.score().with_commas()} kr", strong)
   page.append(", which is what {books.poorest_boat().title} earned.", plain)

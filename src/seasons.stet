@@ -137,6 +137,10 @@ pub fn Season.new(number: SeasonNumber, has_gales: Bool = false) -> Season {
 
 pub fn Season.has_gales(self) -> Bool { @weather is not none }
 
+pub fn Season.title(self) -> Text {
+  if @has_gales() { "Season {@number} with gales" } else { "Season {@number}" }
+}
+
 // Returns none when the season is over.
 pub fn Season.next_week(self) -> Week? { Week.of(@reports.size) }
 

@@ -60,7 +60,9 @@ fn handle_page_keys(edit state: App) {
     :haul(_) | :help => if is_page_closed() { state.close_page() }
     :result => {
       if ui.is_pressed(:escape) { state.close_page() }
-      if ui.is_pressed(:char('n')) { state = App.new(random_season_number()) }
+      if ui.is_pressed(:char('n')) {
+        state = App.new(random_season_number(), state.season.has_gales())
+      }
     }
   }
 }

@@ -473,3 +473,19 @@ test "a closed ground is listed as closed in a gale too, and a boat that's sent 
   expect line_of(report, "Terna").contains("was stormbound")
   expect line_of(report, "Havørn").contains("was closed")
 }
+
+test "the longest season's name fits beside the title" {
+  expect line_of(frame_in(Season.new(Int.max_value(), has_gales: true), ""), "THE FISH")
+    == "THE FISH YOU DIDN'T WANT Season 9223372036854775807 with gales"
+}
+
+test "n on the result starts another season of the same kind" {
+  has_gales = each(false, true)
+  result = frame_in(Season.new(7, has_gales), play.repeat(4)).text()
+  expect result.starts_with("Season 7 with gales is over") == has_gales
+
+  table = frame_in(Season.new(7, has_gales), play.repeat(4) + "n")
+  expect line_of(table, "Week").starts_with("Week [1]")
+  expect line_of(table, "THE FISH").ends_with(" with gales") == has_gales
+  expect table.text().contains("Gale: ") == has_gales
+}
