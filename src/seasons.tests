@@ -9,10 +9,19 @@ fn played_out(seed: SeasonNumber, plan: Plan) -> Season {
   season
 }
 
-// The same season so far under another number, whose sea is made to give the reported hauls.
+// The same season so far under another number, whose sea is made to give the reported hauls. It
+// has just those of this season's gales that had been announced by the end of the reports.
 pub fn twin_season(season: Season, number: SeasonNumber, reports: [Report]) -> Season {
   hauls = reports.flat_map(report => copy report.hauls)
-  Season { ..season, number, sea: fit_sea(Season.new(number).sea, hauls) }
+  var announced = reports.filter_map(report => report.gale)
+  if Week.of(reports.size) is some(next) {
+    books = reports.last()?.books_after else Books.new()
+    if books.gale_from(season.weather, next) is some(gale) { announced.push(gale) }
+  }
+
+  other = Season.new(number, season.has_gales())
+  weather = other.weather.map(own => fit_weather(own, announced))
+  Season { ..season, number, sea: fit_sea(other.sea, hauls), weather }
 }
 
 // A season whose first gales are these. The ticket's cases have season 7's stocks and luck.
