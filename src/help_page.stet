@@ -7,10 +7,8 @@ import ./seasons { living }
 const story = """
   Five boats share their catch allowances for {week_count} weeks. Each crew needs {money(living)} kroner
   to live on, and your score is what the poorest boat earns.
-
   Every fish counts against its allowance, wanted or not. A ground closes when any
   species found there has none left. Redfish is scarce, and it's on every ground.
-
   The table starts as the skippers would have it, which ends badly. Change it, and
   watch the projection: if you keep to the plan, each range holds 9 times in 10.
   Hauls narrow a ground's forecast, so it pays to try it gently before you trawl.
@@ -30,6 +28,9 @@ const signs: [(Str, Str)] = [
   ("Run", "How the wanted fish are running: ↑ rising, * at its peak, ↓ falling."),
   ("+1", "Another of your boats is there, and each catches less of them."),
   ("Worth", "Kroner earned per kg of redfish, with ? if nobody has tried there."),
+  ("--gales", "Start the game with this option for a gale of 3 to 6 days each week."),
+  ("~", "This week's gale covers that ground, and holds the boat in port from"),
+  ("", "Monday, or Skarven and Havørn for half as long. Later gales are secret."),
 ]
 
 const meaning_column = 8
@@ -38,8 +39,8 @@ pub fn draw() -> Frame {
   var page = Frame.new((look.columns, look.rows))
   look.put_rule(edit page, 0, "THE FISH YOU DIDN'T WANT")
   for row, line in story.lines() { page.put(0, 1 + row, line, plain) }
-  put_glossary(edit page, 11, keys)
-  put_glossary(edit page, 18, signs)
+  put_glossary(edit page, 9, keys)
+  put_glossary(edit page, 16, signs)
   look.put_keys(edit page, [("Enter", "go to the table"), ("q", "quit")])
   page
 }

@@ -489,3 +489,8 @@ test "n on the result starts another season of the same kind" {
   expect line_of(table, "THE FISH").ends_with(" with gales") == has_gales
   expect table.text().contains("Gale: ") == has_gales
 }
+
+test "the help explains gales and their option, in a calm season too" {
+  expect line_after("?", "--gales").contains("a gale of 3 to 6 days each week")
+  expect line_after("?", "~").contains("holds the boat in port")
+}
