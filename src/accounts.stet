@@ -96,7 +96,11 @@ spec fn was_open(ground: Ground, day: Int, hauls: [Haul], monday: Books) -> Bool
 }
 
 spec fn caught_before(day: Int, hauls: [Haul], species: Species) -> Int {
-  hauls.sum(haul => min(haul.days, free_days_before(day, haul)) * haul.daily_catch(species))
+  hauls.sum(haul => weight_before(day, haul, species))
+}
+
+spec fn weight_before(day: Int, haul: Haul, species: Species) -> Int {
+  min(haul.days, free_days_before(day, haul)) * haul.daily_catch(species)
 }
 
 // Plays one week of the plan in this sea and this gale, and returns a haul for each boat that was
@@ -144,6 +148,15 @@ pub fn Books.fish_week(
     if @is_open(haul.trip.ground) { haul.days == days_per_week - haul.trip.days_held }
   }
 
+  // No small boat is out in a gale, and no boat loses a day to one that blows somewhere else.
+  claim every haul in result {
+    if gale is some(blowing) and (Int(haul.trip.ground) - Int(blowing.center)).abs() <= 1 {
+      haul.trip.boat is :skarven | :havorn or haul.days + blowing.days <= 6
+    } else {
+      haul.days == 6 or not @is_open(haul.trip.ground)
+    }
+  }
+
   var fleet = Boat.all.filter_map(boat => Haul.new(try trips.planned(plan, week, boat, gale)))
   for day in 0..days_per_week {
     invariant every haul in fleet {
@@ -171,6 +184,14 @@ pub fn Books.fish_week(
     @fish_day(day, edit fleet, sea)
 
     // Today's fishing doesn't change what had been caught by any morning so far.
+    prove every past in 0..=day {
+      every i in 0..fleet.size {
+        every species: Species {
+          weight_before(past, fleet[i], species) == weight_before(past, before[i], species)
+        }
+      }
+    }
+
     prove every past in 0..=day {
       every species: Species {
         caught_before(past, fleet, species) == caught_before(past, before, species)

@@ -194,9 +194,20 @@ pub fn Chart.earnings_range(self, trip: Trip) -> (Int, Int) {
     if @could_see_in_full(trip, haul) { result.0 <= haul.pay_for(trip.boat) <= result.1 }
   }
 
+  (least, most) = @daily_earnings_range(trip)
+  (least * trip.possible_days(), most * trip.possible_days())
+}
+
+fn Chart.daily_earnings_range(self, trip: Trip) -> (Int, Int) {
+  claim every haul: Haul {
+    if @could_see_in_full(trip, haul) and haul.days > 0 {
+      result.0 <= haul.daily_earnings() <= result.1
+    }
+  }
+
   least = trip.daily_earnings(species => @daily_range(trip, species).0)
   most = trip.daily_earnings(species => @daily_range(trip, species).1)
-  (least * trip.possible_days(), most * trip.possible_days())
+  (least, most)
 }
 
 // As the estimates narrow, no trip's forecast ever widens, at either end.
@@ -210,6 +221,25 @@ pub proof fn forecasts_narrow(now: Chart, earlier: Chart, trip: Trip) {
 
   claim earlier.earnings_range(trip).0 <= now.earnings_range(trip).0
   claim now.earnings_range(trip).1 <= earlier.earnings_range(trip).1
+
+  prove every species: Species {
+    earlier.daily_range(trip, species).0 <= now.daily_range(trip, species).0
+      and now.daily_range(trip, species).1 <= earlier.daily_range(trip, species).1
+  }
+
+  prove earlier.daily_earnings_range(trip).0 <= now.daily_earnings_range(trip).0
+  prove now.daily_earnings_range(trip).1 <= earlier.daily_earnings_range(trip).1
+
+  mul_monotonic(
+    earlier.daily_earnings_range(trip).0,
+    now.daily_earnings_range(trip).0,
+    trip.possible_days(),
+  )
+  mul_monotonic(
+    now.daily_earnings_range(trip).1,
+    earlier.daily_earnings_range(trip).1,
+    trip.possible_days(),
+  )
 }
 
 // A day's catch with even luck, if the stock is in the middle of its bounds.
