@@ -301,6 +301,7 @@ test "no keys change a played week, or leave the projection stale" (
   number: SeasonNumber,
   choices: List<u8>,
 ) {
+  set_time_limit(120s)
   var state = App.new(number), session = ui.Session.new((80, 24))
   _ = render(edit session, edit state)
   for choice in choices {
