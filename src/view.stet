@@ -70,6 +70,8 @@ fn handle_page_keys(edit state: App) {
 fn sail_dialog(edit state: App, week: Week) {
   proved require state.question == :sail(week)
 
+  claim state.season.continues((old state).season)
+
   // The dialog grows wider rather than taller, so that it doesn't cover the gale's name.
   warning = gale_warning(state.season, week)
   width = max(dialog_width, warning.char_count() + dialog_margins)
