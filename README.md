@@ -18,8 +18,10 @@ Redfish   5752  4804  2494  1906  1036   160  gone  gone kg left after the week
 It needs a terminal of 80 by 24 or more.
 
     stet build
-    tmp/main       # a random season
-    tmp/main 7     # season 7, whose sea is the same every time
+    tmp/main            # a random season
+    tmp/main 7          # season 7, whose sea is the same every time
+    tmp/main --gales    # a random season with gales
+    tmp/main --gales 7  # season 7's sea, with gales that are the same every time
 
 | Key | What it does |
 |-|-|
@@ -30,17 +32,25 @@ It needs a terminal of 80 by 24 or more.
 | Enter, then y | Sail: Enter asks "Sail week N?", and y plays that week. n or Esc goes back to the table |
 | ?, q | Explain the screen, or quit |
 
+### Gales
+With `--gales`, each week has a gale. It's centered on one of the six grounds, covers the grounds numbered one lower and one higher too, and blows for 3 to 6 days from Monday. A boat that's ordered to a covered ground is held in port for those days, at no cost, and then fishes each day that its ground is open. Skarven and Havørn are bigger, and are held for half of the days, rounded down.
+
+A gale is announced when its week comes into brackets, and later ones are secret. The table names it and marks the orders that it will hold with ~, unless they have a closure's ? or !. For that week, the list of grounds shows the days that the selected boat could fish on each, and forecasts just those.
+
+The projection uses the announced gale, and imagines the later ones at their true odds. It supposes that you keep to the plan, so dodging gales can beat it.
+
 ## What's proved
-These hold for every season and every plan.
-- **The hauls.** In each week played, a boat that was to sail has one haul, from the ground and with the net that the plan ordered, and a boat in port has none. A boat that was shut out has a haul with no fish in it.
+These hold for every season, calm or with gales, and every plan.
+- **The hauls.** In each week played, a boat that was to sail has one haul, from the ground and with the net that the plan ordered, and a boat in port has none. A boat that was shut out or stormbound has a haul with no fish in it.
 - **The allowances** are charged for every fish in the hauls, and for nothing else.
-- **Closures.** A boat that was to sail fishes on a day just when every species on its ground had allowance left that morning. The day that uses up an allowance can go over it, by less than the fleet's catch of one day, and that species is never caught again. Sailing plays one week, and plays the rest too just when that leaves every ground closed.
+- **Closures.** A boat that was to sail fishes on a day just when no gale holds it, and every species on its ground had allowance left that morning. The day that uses up an allowance can go over it, by less than the fleet's catch of one day, and that species is never caught again. Sailing plays one week, and plays the rest too just when that leaves every ground closed.
+- **Gales.** The gale announced is the gale that blows, and no plan changes which gale was drawn for a week. It holds just the boats that are ordered to its center or a ground beside it, for its days, or half of them for Skarven and Havørn. A week has no gale just when the season is calm, or every ground was closed as it began. That the screens show the announced gale is only tested.
 - **Earnings.** Each boat has earned what its own fish sold for, less its costs for the days that it fished. The score is the poorest boat's earnings, and a season is won just when it's over and every boat has made a living.
 - **The target for Worth** is what the crews still lack of a living, divided by the redfish left, and rounded up. No crew's surplus counts, and it's 0 just when every crew has its living. That the screen shows it is only tested.
 - **The estimates** are just the stocks that could have given every haul fished so far, with luck anywhere between its worst and its best. They never widen, and never rule out the real stocks.
-- **Projections.** Two fleets with the same plan and the same hauls have the same estimates and get the same projection, however their real seas differ. The projection that the screens are given is never out of date.
-- **No peeking.** A sea's stocks and luck are looked up only to project the season, or to play a week. Every week that's played is kept, so no key or page tries one out on a copy of the season.
-- **One trip's forecast** covers what it catches and earns, if it fishes all six days. No haul widens it.
+- **Projections.** Two fleets with the same plan, the same hauls and the same gale for the next week, if any, have the same estimates and get the same projection, however their real seas and their later gales differ. The projection that the screens are given is never out of date.
+- **No peeking.** A sea's stocks and luck are looked up only to project the season, or to play a week. A gale is looked up only to project the season, or as the next week's. Every week that's played is kept, so no key or page tries one out on a copy of the season.
+- **One trip's forecast** covers what it catches and earns, if it fishes all six days, or all that the gale leaves it. No haul widens it.
 - **Sailing.** No week is played unless the question about sailing was up, and y is pressed. That question is always about the next week to be played.
 - **Played weeks.** A new plan is accepted just when it leaves them alone. Until the season is over, no key changes their orders or their reports, or starts the season again.
 
@@ -48,24 +58,25 @@ These hold for every season and every plan.
 - They take the tables in src/fishery.stet, the 750,000 kroner of a living, and the sums for a day's catch and a day's costs, as given.
 - They say what a projection depends on, and not that it's any good.
 - They don't say which figures a screen shows, or which action a key takes, except that only y sails.
-- They rule out peeking through `Sea.stock` and `Sea.luck`, which are all that read a sea today. They wouldn't notice a new way to read one, or code that worked it out from the season's number.
+- They rule out peeking through `Sea.stock`, `Sea.luck` and `Weather.gale`, which are all that read a sea or a season's gales today. They wouldn't notice a new way to read those, or code that worked them out from the season's number.
 - They're about calls that return, and don't rule out a panic. Indexes, overflow, and that undo never meets a plan from before the last week played, are checked as the program runs.
 
 ## What's only tested
-- That a season's number and plan always give the same result. src/records.tests has six seasons on record, to the krone and the kilogram, and each number in the tables of src/fishery.stet has a part in them.
+- That a season's number and plan always give the same result. src/records.tests has six calm seasons and three with gales on record, to the krone and the kilogram, and each number in the tables of src/fishery.stet has a part in them.
+- That a season with gales has the sea of the calm one, that the 24 gales come equally often, and that a gale tells nothing about another week's, or about the stocks. Of the sea, that last test looks at the stocks of cod, which are drawn first.
 - The sums for a trip's catch and costs, a trip's worth, and that its forecast is no wider than it has to be.
-- That a projection is the plan played out in 500 seas drawn from the estimates. If you keep to the plan, each of its ranges holds in about nine seasons in ten, for the score, each boat and each species, and leans neither high nor low.
-- That careless plans lose, and that a careful planner who sees only what you do wins most seasons.
-- The screens. src/figures.tests reads the figures off the planner, the report and the result, for sample seasons and generated plans, and compares them with the hauls, the estimates and the projection. Of the colors, it checks those of the odds in the planner's score, table and allowances, of a ground's worth, and of the verdict.
-- That two seasons with the same keys and the same hauls so far look the same, apart from their numbers. src/twins.tests presses each key in two such seasons, whose seas differ, and compares the screens.
-- The keys, including undo, which src/keys.tests compares with a plain model. test/run.stet plays a whole season in the built program.
+- That a projection is the plan played out in 500 seas drawn from the estimates, each with later gales of its own if the season has gales. If you keep to the plan, each of its ranges holds in about nine seasons in ten, for the score, each boat and each species, and leans neither high nor low.
+- That in calm seasons careless plans lose, and that a careful planner who sees only what you do wins most seasons.
+- The screens. src/figures.tests reads the figures off the planner, the report and the result, for sample seasons and generated plans, and compares them with the hauls, the estimates and the projection. Of the colors, it checks those of the odds in the planner's score, table and allowances, of a ground's worth, of the report's Days, and of the verdict.
+- That two seasons with the same keys, hauls and announced gales so far look the same, apart from their numbers. src/twins.tests presses each key in two such seasons, whose seas and later gales differ, and compares the screens.
+- The keys, including undo, which src/keys.tests compares with a plain model. test/run.stet plays a whole calm season in the built program, and src/main.tests plays one with gales on a fake terminal.
 
 ## The files in src/
 | Files | What they have |
 |-|-|
 | fishery, plans, trips | The species, grounds, nets and boats, the player's orders, and what a trip costs and catches |
-| seas, hauls, accounts | The hidden stocks, real catches, and the allowances that close grounds |
+| seas, gales, hauls, accounts | The hidden stocks, the gales, real catches, and the allowances that close grounds |
 | charts, projections | What the fleet has learned, and the futures that follow from it |
-| seasons | One season, which keeps the real sea to itself |
+| seasons | One season, which keeps the real sea and its later gales to itself |
 | app, view, main | The interface's state, its keys, and the terminal |
 | The rest | The pages, and the panels on them |
