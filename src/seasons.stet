@@ -135,6 +135,11 @@ pub fn Season.new(number: SeasonNumber, has_gales: Bool = false) -> Season {
   }
 }
 
+// Another go at this season, from week 1 and with the plan as it stands.
+pub fn Season.again(self) -> Season {
+  Season { ..self, books: Books.new(), chart: Chart.new(), reports: [] }
+}
+
 pub fn Season.has_gales(self) -> Bool { @weather is not none }
 
 pub fn Season.title(self) -> Text {

@@ -168,3 +168,32 @@ test "each week's gale is the one announced, whether the fleet fishes or stays i
     expect fishing.reports[week].gale == announced
   }
 }
+
+test "another go is a new season of that number, with just the plan carried over" (
+  number: SeasonNumber,
+  has_gales: Bool,
+  plan: Plan,
+) {
+  var season = Season.new(number, has_gales)
+  season.revise(plan)
+  start = season
+  season.play_to_end()
+  expect season.again() == start
+}
+
+test "another go ends as the first did, even if that was planned a week at a time" (
+  number: SeasonNumber,
+  has_gales: Bool,
+  plan: Plan,
+) {
+  var first = Season.new(number, has_gales), so_far = Plan.habitual()
+  for week, orders in plan.weeks {
+    so_far.weeks[week] = orders
+    first.revise(so_far)
+    _ = first.play_week()
+  }
+
+  var second = first.again()
+  second.play_to_end()
+  expect second == first
+}
