@@ -33,9 +33,16 @@ pub type App {
   claim every method { @season.continues(old @season) }
 
 pub fn App.new(season_number: SeasonNumber, has_gales: Bool = false) -> App {
-  season = Season.new(season_number, has_gales)
-  App { season, outlook: season.outlook() }
+  start(Season.new(season_number, has_gales))
 }
+
+// Another go at the season. Of the interface's state, nothing carries over.
+pub fn App.again(self) -> App { start(@season.again()) }
+
+fn start(season: Season) -> App { App { season, outlook: season.outlook() } }
+
+// In the middle of a season, another go would take back the weeks that have been played.
+pub fn App.can_play_again(self) -> Bool { @season.is_over() or not @season.is_played(0) }
 
 pub fn App.selected_order(self) -> Order { @season.plan.order(@week, @boat) }
 

@@ -18,7 +18,7 @@ const enter = "\r"
 pub fn keys_in(text: Str) -> List<Text> { text.char_list().map(char => "{char}") }
 
 // Every key that does something.
-pub const game_keys = keys_in("123456pgstfuhjkl? qyn\r") + [up, down, left, right, escape]
+pub const game_keys = keys_in("123456pgstfurhjkl? qyn\r") + [up, down, left, right, escape]
 
 // This plays a week, and closes its report.
 const play = "\ry\r"
@@ -71,6 +71,11 @@ fn Model.press(edit self, key: Str) {
   if @is_asking_to_sail {
     @is_asking_to_sail = key != "y" and key != "n" and key != escape
     if key == "y" { @sail() }
+    return
+  }
+
+  if key == "r" and @page is :planner | :result and @played is 0 | 8 {
+    self = Model { number: @number, has_gales: @has_gales, plans: [@plan()] }
     return
   }
 
@@ -176,6 +181,18 @@ test "every key agrees with the model on every page, and under every question" {
 test "a whole season agrees with the model, with changes between the weeks" {
   season = keys_in("sfjsfjsfjsfjsf" + "4k5u{play}".repeat(8))
   check_keys(1, season + [escape] + keys_in("1fu\rn2\ry"), has_gales: each(false, true))
+}
+
+test "every key agrees with the model on the table of a season that's over" {
+  before = keys_in("jl4{play}l5{play}") + [escape] + keys_in("jh")
+  check_keys(1, before + unused_keys())
+  for key in game_keys { check_keys(1, before + [key, "u"]) }
+}
+
+test "a second go agrees with the model, and so does a third" {
+  season = keys_in("4k5ujs{play}".repeat(8))
+  keys = keys_in("sfjsfjsfjsfjsf") + season + keys_in("ru") + season + [escape] + keys_in("ruq")
+  check_keys(1, keys, has_gales: each(false, true))
 }
 
 test "a new season is one drawn at random" {

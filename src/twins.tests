@@ -30,9 +30,10 @@ fn press_in_both(key: Str, edit state: App, twin_number: SeasonNumber) {
   sight = press(key, edit state)
 
   // Two new seasons with gales have each announced a gale of their own.
-  if before.season.has_gales() and before.season.is_over() and not state.season.is_over() { return }
+  is_new_season = key != "r" and before.season.is_over() and not state.season.is_over()
+  if is_new_season and before.season.has_gales() { return }
 
-  // A key that starts a new season leaves no reports.
+  // A key that starts a new season, or another go, leaves no reports.
   reports = if before.season.is_over() { before.season.reports } else { state.season.reports }
   var twin = twin_app(before, twin_number, reports)
   expect press(key, edit twin) == sight
@@ -101,6 +102,14 @@ test "twins look the same after every key on every page, and under every questio
 test "twins look the same through a whole season, up to the last of the redfish" {
   week = each("l4hjs2kuh\ry\r", "t3j5ku\ry\r")
   check_twins(each(1..=3), keys_in("sfjsfjsfjsfjsfkkkk" + week.repeat(8)), each(false, true))
+}
+
+test "twins look the same when the season is over and r is pressed" {
+  var state = App.new(7, has_gales: each(false, true))
+  _ = press("\ry\r".repeat(3) + each("", "\x1b"), edit state)
+  expect state.season.is_over()
+  press_in_both("r", edit state, 100)
+  expect not state.season.is_over()
 }
 
 test "a twin has the same hauls so far, and different ones ahead" {

@@ -17,7 +17,7 @@ const dialog_margins = 4
 
 // This runs again after every key, so the state may only change inside a handler.
 pub fn show(edit state: App) {
-  // No key takes back a played week, or starts again, until the season is over.
+  // No key takes back a played week, or starts another season, until this one is over.
   claim (old state).season.is_over() or state.season.continues((old state).season)
 
   // No week is played unless the player was being asked to sail, and answers y.
@@ -56,15 +56,23 @@ fn handle_page_keys(edit state: App) {
   claim (old state).season.is_over() or state.season.continues((old state).season)
 
   match state.page {
-    :planner => handle_planning_keys(edit state)
+    :planner => {
+      handle_again_key(edit state)
+      handle_planning_keys(edit state)
+    }
     :haul(_) | :help => if is_page_closed() { state.close_page() }
     :result => {
+      handle_again_key(edit state)
       if ui.is_pressed(:escape) { state.close_page() }
       if ui.is_pressed(:char('n')) {
         state = App.new(random_season_number(), state.season.has_gales())
       }
     }
   }
+}
+
+fn handle_again_key(edit state: App) {
+  if state.can_play_again() and ui.is_pressed(:char('r')) { state = state.again() }
 }
 
 fn sail_dialog(edit state: App, week: Week) {

@@ -1,6 +1,7 @@
 // A Session runs the view with no terminal.
 import ./app { app_showing }
 import ./gales { Gale }
+import ./plans { Plan }
 import ./seasons { season_in_third_gale, season_with }
 
 const up = "\x1b[A"
@@ -41,8 +42,10 @@ fn frame_after_each(groups: [Str], size: (Int, Int) = (80, 24)) -> Frame {
 }
 
 // Returns the boat's eight cells, without their marks.
-fn orders_after(keys: Str, boat: Str) -> Text {
-  line = frame_after(keys).text().lines().first_where(each => each.starts_with(boat)) else ""
+fn orders_after(keys: Str, boat: Str) -> Text { orders_of(frame_after(keys), boat) }
+
+fn orders_of(table: Frame, boat: Str) -> Text {
+  line = table.text().lines().first_where(each => each.starts_with(boat)) else ""
   var cells = ""
   for char in line.char_list()[..57] {
     if char is not '!' | '?' { cells.push_char(char) } else { cells.push(' ') }
@@ -494,4 +497,107 @@ test "n on the result starts another season of the same kind" {
 test "the help explains gales and their option, in a calm season too" {
   expect line_after("?", "--gales").contains("a gale of 3 to 6 days each week")
   expect line_after("?", "~").contains("holds the boat in port")
+}
+
+test "r on the result brings back the table as it was at the start" {
+  var state = App.new(7), session = ui.Session.new((80, 24))
+  start = render(edit session, edit state)
+  expect press(play.repeat(3), edit session, edit state).text().contains("score is 233,862 kr")
+
+  table = press("r", edit session, edit state)
+  expect table.runs() == start.runs()
+  expect line_of(table, "THE FISH").ends_with(" Season 7")
+  expect line_of(table, "Week").starts_with("Week [1]")
+  expect line_of(table, "The poorest").ends_with("for 119…600k. Odds that all make 750k: 2%")
+  _ = press("q", edit session, edit state)
+  expect session.has_quit()
+}
+
+// In season 7, this gives Skarven and Havørn seines once week 1 is played, and ends in week 5.
+const seines_from_week_2 = "{play}jjjsfjsf" + play.repeat(4)
+
+test "r keeps the orders that were given along the way, and nothing else" {
+  var state = App.new(7), session = ui.Session.new((80, 24))
+  expect press(seines_from_week_2, edit session, edit state).text().contains("score is 568,800 kr")
+
+  table = press("r", edit session, edit state)
+  expect orders_of(table, "Skarven") == "Skarven Egg t" + " Egg s".repeat(7)
+  expect orders_of(table, "Havørn") == "Havørn Nor t" + " Nor s".repeat(7)
+  for line in table.text().lines()[3..8] { expect line.contains(" 0k ") }
+  expect line_of(table, "The poorest").ends_with("for 300…919k. Odds that all make 750k: 18%")
+  for line in table.text().lines()[16..22] { expect line.trim().ends_with("?") }
+  expect line_of(table, "Worth is").ends_with("The fleet must average 536.")
+  expect table.runs() == frame_in(Season.new(7), "ljjjsfjsfhkkkk").runs()
+
+  expect press("u", edit session, edit state).text().contains("There's no change of plan to undo.")
+  expect press("q", edit session, edit state).text().contains("Give up this season?")
+}
+
+test "with the plan unchanged, a second go earns what the first did" {
+  var state = App.new(7), session = ui.Session.new((80, 24))
+  result = press(seines_from_week_2, edit session, edit state)
+  table = press("r", edit session, edit state)
+  expect press(play.repeat(5), edit session, edit state).runs() == result.runs()
+  expect Boat.all.map(boat => state.season.books.earned(boat))
+    == [568_800, 1_180_572, 672_552, 887_868, 863_352]
+
+  expect press("r", edit session, edit state).runs() == table.runs()
+}
+
+test "a second go can be planned afresh, and n after it has the skippers' first plan" {
+  var state = App.new(7), session = ui.Session.new((80, 24))
+  table = press("{seines_from_week_2}r4f", edit session, edit state)
+  expect orders_of(table, "Terna") == "Terna" + " Mal g".repeat(8)
+  expect line_of(table, "The poorest").ends_with("for 273…842k. Odds that all make 750k: 10%")
+
+  // On the result, these keys do nothing.
+  result = press(play.repeat(8), edit session, edit state)
+  expect line_of(result, "Your score") == "Your score is 615,036 kr, which is what Krykkja earned."
+
+  _ = press("n", edit session, edit state)
+  expect state == App.new(state.season.number) and state.season.plan == Plan.habitual()
+}
+
+test "r on the table starts a season with gales again, and does nothing on its last report" {
+  var state = App.new(7, has_gales: true), session = ui.Session.new((80, 24))
+  report = press(play.repeat(2) + sail, edit session, edit state)
+  expect report.text().starts_with("The haul of week 3")
+  expect report.text().contains("Every ground is closed.")
+  expect line_of(report, "Krykkja").contains("was stormbound")
+  expect press("r", edit session, edit state).runs() == report.runs()
+  expect press("\r", edit session, edit state).text().contains("Your score is 81,642 kr")
+
+  _ = press(escape, edit session, edit state)
+  _ = press("jjjjlll", edit session, edit state)
+  expect state.boat is :havorn and state.week == 5
+
+  table = press("r", edit session, edit state)
+  expect line_of(table, "THE FISH").ends_with(" Season 7 with gales")
+  expect line_of(table, "Terna in week 1,").ends_with("[1] Gale: Malangen to Nordkapp, 5 days")
+  expect line_of(table, "The poorest").contains("heading for 41…461k.")
+  expect ui.highlighted_text(press("jjll", edit session, edit state)).trim() == "Fug s"
+}
+
+test "a boat in port keeps its net for another go, in a week that it never reached" {
+  havorn_in_week_8 = "jjjjlllllll"
+  keys = "{havorn_in_week_8}sp" + play.repeat(3) + "r{havorn_in_week_8}"
+  expect ui.highlighted_text(frame_in(Season.new(7), keys)).trim() == "port"
+  expect ui.highlighted_text(frame_in(Season.new(7), "{keys}6")).trim() == "Nor s"
+}
+
+test "r does nothing on the help, on a report, under a question or in the middle of a season" {
+  var state = App.new(7), session = ui.Session.new((80, 24))
+  _ = press(each("j4?", "j4{sail}", "j4\r", "j4q", play, "{play}j4h"), edit session, edit state)
+  before = state
+  _ = press("r", edit session, edit state)
+  expect state == before
+}
+
+test "r does nothing on the help of a season that's over" {
+  expect frame_after_each([play.repeat(2), escape, "?r"]).text() == frame_after("?").text()
+}
+
+test "before any week is played, r keeps the plan, and starts the selection and undo afresh" {
+  expect frame_after("jl4r").runs() == frame_after("jl4kh").runs()
+  expect frame_after("jl4ru").text().contains("There's no change of plan to undo.")
 }
