@@ -21,6 +21,7 @@ const keys: [(Str, Str)] = [
   ("", "or trawl for more of everything, and redfish most of all."),
   ("f u", "Fill the boat's later weeks with this order, or undo a change."),
   ("Enter", "Sail the week in [brackets], if you answer y. That can't be undone."),
+  ("r", "Once the season is over, play it again from week 1 with your plan."),
 ]
 
 const signs: [(Str, Str)] = [

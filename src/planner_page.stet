@@ -65,7 +65,8 @@ fn draw_gale(edit page: Frame, row: Int, state: App) {
 fn draw_advice(edit page: Frame, row: Int, state: App) {
   if not state.notice.is_empty() { return page.put(0, row, state.notice, caution) }
   if state.season.is_over() {
-    return page.put(0, row, "The season is over. Enter shows the result.", plain)
+    advice = "The season is over. Enter shows the result, and r plays it again."
+    return page.put(0, row, advice, plain)
   }
 
   if state.season.is_played(state.week) { return }

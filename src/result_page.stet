@@ -11,6 +11,13 @@ const amount_edge = 15
 const bar_column = 17
 const kroner_per_cell = 30_000
 
+const keys: [(Str, Str)] = [
+  ("r", "play again"),
+  ("n", "new season"),
+  ("Esc", "look at the table"),
+  ("q", "quit"),
+]
+
 pub fn draw(season: Season) -> Frame {
   var page = Frame.new((look.columns, look.rows))
   books = season.books
@@ -26,7 +33,7 @@ pub fn draw(season: Season) -> Frame {
     page.put(9, 16 + Int(species), leftovers(season, species), plain)
   }
 
-  look.put_keys(edit page, [("n", "new season"), ("Esc", "look at the table"), ("q", "quit")])
+  look.put_keys(edit page, keys)
   page
 }
 

@@ -263,7 +263,7 @@ test "after the last week, the result names the poorest boat" {
 test "from the result, the player can look at the table and come back, or start again" {
   keys = play.repeat(2)
   expect line_after(keys + escape, "The season is over")
-    == "The season is over. Enter shows the result."
+    == "The season is over. Enter shows the result, and r plays it again."
   expect frame_after_each([keys, escape, "\r"]).text() == frame_after(keys).text()
   expect line_after("{keys}n", "Week").starts_with("Week [1]")
 }
@@ -600,4 +600,11 @@ test "r does nothing on the help of a season that's over" {
 test "before any week is played, r keeps the plan, and starts the selection and undo afresh" {
   expect frame_after("jl4r").runs() == frame_after("jl4kh").runs()
   expect frame_after("jl4ru").text().contains("There's no change of plan to undo.")
+}
+
+test "the result and the help give the key for another go" {
+  expect line_after(play.repeat(2), "r play")
+    == "r play again n new season Esc look at the table q quit"
+
+  expect line_after("?", "r ").contains("play it again from week 1 with your plan")
 }

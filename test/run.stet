@@ -1,4 +1,4 @@
-// Plays a whole season in the built program, PROGRAM, on a terminal of its own.
+// Plays a whole season twice in the built program, PROGRAM, on a terminal of its own.
 import exec
 import net
 import settings
@@ -11,6 +11,18 @@ fn wait_for(terminal: net.Conn, edit screen: tui.Pane, text: Str) {
     output = tasks.limit_waits(10s, () => terminal.next()) catch _ { none }
     _ = screen.push(output else panic("it didn't show {text}, but {screen.frame(0).text()}"))
   }
+}
+
+fn play_season(terminal: net.Conn, edit screen: tui.Pane) {
+  for week in 1..=8 {
+    terminal.add("\r".bytes)
+    wait_for(terminal, edit screen, "Sail week {week}?")
+    terminal.add("y".bytes)
+    wait_for(terminal, edit screen, "The haul of week {week}")
+    terminal.add("\r".bytes)
+  }
+
+  wait_for(terminal, edit screen, "Your score is 678,724 kr")
 }
 
 fn main() {
@@ -33,15 +45,12 @@ fn main() {
   // Every boat fishes its home ground with a seine.
   terminal.add("sfjsfjsfjsfjsf".bytes)
   wait_for(terminal, edit screen, "Havørn   Nor s Nor s")
-  for week in 1..=8 {
-    terminal.add("\r".bytes)
-    wait_for(terminal, edit screen, "Sail week {week}?")
-    terminal.add("y".bytes)
-    wait_for(terminal, edit screen, "The haul of week {week}")
-    terminal.add("\r".bytes)
-  }
+  play_season(terminal, edit screen)
 
-  wait_for(terminal, edit screen, "Your score is 678,724 kr")
+  // Another go has the same plan, and so the same score.
+  terminal.add("r".bytes)
+  wait_for(terminal, edit screen, "Havørn   Nor s Nor s")
+  play_season(terminal, edit screen)
   terminal.add("q".bytes)
   wait_for(terminal, edit screen, "Season 1: the poorest boat earned 678,724 kr.")
 
