@@ -37,7 +37,13 @@ pub fn App.new(season_number: SeasonNumber, has_gales: Bool = false) -> App {
 }
 
 // Another go at the season. Of the interface's state, nothing carries over.
-pub fn App.again(self) -> App { start(@season.again()) }
+pub fn App.again(self) -> App {
+  claim result.season == @season.again()
+  claim result.page is :planner and result.question is none and result.notice.is_empty()
+  claim result.boat is :terna and result.week == 0 and result.earlier_plans.is_empty()
+
+  start(@season.again())
+}
 
 fn start(season: Season) -> App { App { season, outlook: season.outlook() } }
 

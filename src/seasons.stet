@@ -140,6 +140,14 @@ pub fn Season.again(self) -> Season {
   Season { ..self, books: Books.new(), chart: Chart.new(), reports: [] }
 }
 
+// Only the plan carries over. Whatever has happened since a season was started by its number,
+// another go is just that start, with the plan put in.
+pub proof fn only_the_plan_carries_over(number: SeasonNumber, has_gales: Bool, later: Season) {
+  claim if Season.new(number, has_gales) returns start {
+    if later.continues(start) { later.again() == Season { ..start, plan: later.plan } }
+  }
+}
+
 pub fn Season.has_gales(self) -> Bool { @weather is not none }
 
 pub fn Season.title(self) -> Text {

@@ -72,6 +72,11 @@ fn handle_page_keys(edit state: App) {
 }
 
 fn handle_again_key(edit state: App) {
+  claim (old state).season.is_over() or state.season == (old state).season
+
+  // It never costs the player an order.
+  claim state.season.plan == (old state).season.plan
+
   if state.can_play_again() and ui.is_pressed(:char('r')) { state = state.again() }
 }
 
