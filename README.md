@@ -30,6 +30,7 @@ It needs a terminal of 80 by 24 or more.
 | g, s, t | Choose a gillnet, a seine or a trawl |
 | f, u | Fill the boat's later weeks with this order, or undo a change |
 | Enter, then y | Sail: Enter asks "Sail week N?", and y plays that week. n or Esc goes back to the table |
+| r | Once the season is over, on the table or the result: play the same season again from week 1, with your plan |
 | ?, q | Explain the screen, or quit |
 
 ### Gales
@@ -52,7 +53,8 @@ These hold for every season, calm or with gales, and every plan.
 - **No peeking.** A sea's stocks and luck are looked up only to project the season, or to play a week. A gale is looked up only to project the season, or as the next week's. Every week that's played is kept, so no key or page tries one out on a copy of the season.
 - **One trip's forecast** covers what it catches and earns, if it fishes all six days, or all that the gale leaves it. No haul widens it.
 - **Sailing.** No week is played unless the question about sailing was up, and y is pressed. That question is always about the next week to be played.
-- **Played weeks.** A new plan is accepted just when it leaves them alone. Until the season is over, no key changes their orders or their reports, or starts the season again.
+- **Played weeks.** A new plan is accepted just when it leaves them alone. Until the season is over, no key changes their orders or their reports, or starts another season.
+- **Another go** is the season that its number starts, with the same stocks, luck and gales, and with all 40 orders as you left them. No haul, earnings or estimate carries over, Terna's week 1 is selected, and there's nothing to undo. That r starts one, and when, is only tested.
 
 ### Where the proofs stop
 - They take the tables in src/fishery.stet, the 750,000 kroner of a living, and the sums for a day's catch and a day's costs, as given.
@@ -63,13 +65,14 @@ These hold for every season, calm or with gales, and every plan.
 
 ## What's only tested
 - That a season's number and plan always give the same result. src/records.tests has six calm seasons and three with gales on record, to the krone and the kilogram, and each number in the tables of src/fishery.stet has a part in them.
+- That with the plan unchanged, another go has the hauls and earnings of the first, even if that was planned a week at a time.
 - That a season with gales has the sea of the calm one, that the 24 gales come equally often, and that a gale tells nothing about another week's, or about the stocks. Of the sea, that last test looks at the stocks of cod, which are drawn first.
 - The sums for a trip's catch and costs, a trip's worth, and that its forecast is no wider than it has to be.
 - That a projection is the plan played out in 500 seas drawn from the estimates, each with later gales of its own if the season has gales. If you keep to the plan, each of its ranges holds in about nine seasons in ten, for the score, each boat and each species, and leans neither high nor low.
 - That in calm seasons careless plans lose, and that a careful planner who sees only what you do wins most seasons.
 - The screens. src/figures.tests reads the figures off the planner, the report and the result, for sample seasons and generated plans, and compares them with the hauls, the estimates and the projection. Of the colors, it checks those of the odds in the planner's score, table and allowances, of a ground's worth, of the report's Days, and of the verdict.
 - That two seasons with the same keys, hauls and announced gales so far look the same, apart from their numbers. src/twins.tests presses each key in two such seasons, whose seas and later gales differ, and compares the screens.
-- The keys, including undo, which src/keys.tests compares with a plain model. test/run.stet plays a whole calm season in the built program, and src/main.tests plays one with gales on a fake terminal.
+- The keys, including undo, which src/keys.tests compares with a plain model. test/run.stet plays a whole calm season twice in the built program, and src/main.tests plays one with gales on a fake terminal.
 
 ## The files in src/
 | Files | What they have |
