@@ -41,27 +41,26 @@ A gale is announced when its week comes into brackets, and later ones are secret
 The projection uses the announced gale, and imagines the later ones at their true odds. It supposes that you keep to the plan, so dodging gales can beat it.
 
 ## What's proved
-These hold for every season, calm or with gales, and every plan.
-- **The hauls.** In each week played, a boat that was to sail has one haul, from the ground and with the net that the plan ordered, and a boat in port has none. A boat that was shut out or stormbound has a haul with no fish in it.
-- **The allowances** are charged for every fish in the hauls, and for nothing else.
-- **Closures.** A boat that was to sail fishes on a day just when no gale holds it, and every species on its ground had allowance left that morning. The day that uses up an allowance can go over it, by less than the fleet's catch of one day, and that species is never caught again. Sailing plays one week, and plays the rest too just when that leaves every ground closed.
-- **Gales.** The gale announced is the gale that blows, and no plan changes which gale was drawn for a week. It holds just the boats that are ordered to its center or a ground beside it, for its days, or half of them for Skarven and Havørn. A week has no gale just when the season is calm, or every ground was closed as it began. That the screens show the announced gale is only tested.
-- **Earnings.** Each boat has earned what its own fish sold for, less its costs for the days that it fished. The score is the poorest boat's earnings, and a season is won just when it's over and every boat has made a living.
-- **The target for Worth** is what the crews still lack of a living, divided by the redfish left, and rounded up. No crew's surplus counts, and it's 0 just when every crew has its living. That the screen shows it is only tested.
-- **The estimates** are just the stocks that could have given every haul fished so far, with luck anywhere between its worst and its best. They never widen, and never rule out the real stocks.
-- **Projections.** Two fleets with the same plan, the same hauls and the same gale for the next week, if any, have the same estimates and get the same projection, however their real seas and their later gales differ. The projection that the screens are given is never out of date.
-- **No peeking.** A sea's stocks and luck are looked up only to project the season, or to play a week. A gale is looked up only to project the season, or as the next week's. Every week that's played is kept, so no key or page tries one out on a copy of the season.
-- **One trip's forecast** covers what it catches and earns, if it fishes all six days, or all that the gale leaves it. No haul widens it.
-- **Sailing.** No week is played unless the question about sailing was up, and y is pressed. That question is always about the next week to be played.
-- **Played weeks.** A new plan is accepted just when it leaves them alone. Until the season is over, no key changes their orders or their reports, or starts another season.
-- **Another go** is the season that its number starts, with the same stocks, luck and gales, and with all 40 orders as you left them. No haul, earnings or estimate carries over, Terna's week 1 is selected, and there's nothing to undo. That r starts one, and when, is only tested.
+These hold for every season, calm or with gales, and every plan. They're about the game behind the screen. What the screens show, and which key does what, is only tested, except where a rule below speaks of keys.
+- **Hauls.** In each week played, a boat that was to sail has one haul, from the ground and with the net that you ordered. The haul is empty if the boat was shut out or stormbound. A boat ordered to stay in port has none.
+- **Allowances** are charged for every fish in the hauls, and for nothing else. One can be overfished by less than the fleet's catch of one day, and that species is then never caught again.
+- **Closures.** A boat that was to sail fishes every day, except when a gale holds it, or a species on its ground has no allowance left that morning.
+- **Gales.** The gale announced is the gale that blows, and no plan changes which gale a week gets. It holds the boats ordered to its center or a ground beside it, and no others, for all its days, or half of them for Skarven and Havørn. A calm season has no gales. Any other has one each week, until every ground is closed.
+- **Earnings.** Each boat has earned what its own fish sold for, less its costs for the days that it fished. The score is the poorest boat's earnings. You win if every boat has made a living when the season is over, and not otherwise.
+- **The target for Worth** is what the crews still lack of a living, divided by the redfish left, and rounded up. No crew's surplus counts, so it's 0 only when every crew has its living.
+- **Estimates** keep every stock that could have given the hauls so far, with luck anywhere between its worst and its best, and no other. No haul widens them, or rules out the real stocks.
+- **One trip's forecast** covers what it will catch and earn, as long as no closure costs it a day. No haul widens it.
+- **The projection** is always up to date. It depends only on your plan, the hauls so far and the announced gale, and not on the real sea or later gales.
+- **No peeking.** The real stocks and luck are looked up only to play a week, and a week's gale only when that week is next. No key or page plays a week in secret, to see how it would go.
+- **Sailing.** No key plays a week, except y in answer to the question about sailing, which is always about the next week. Sailing plays that week alone, unless it leaves every ground closed. Then the rest of the season passes too.
+- **Played weeks.** A change of plan is accepted if it leaves them alone, and refused if it doesn't. Until the season is over, no key changes their orders or their reports, or starts another season.
+- **Another go** has the same stocks, luck and gales, and all 40 orders as you left them. Nothing else carries over: nothing has been caught, earned or learned, Terna's week 1 is selected, and there's nothing to undo.
 
 ### Where the proofs stop
 - They take the tables in src/fishery.stet, the 750,000 kroner of a living, and the sums for a day's catch and a day's costs, as given.
-- They say what a projection depends on, and not that it's any good.
-- They don't say which figures a screen shows, or which action a key takes, except that only y sails.
-- They rule out peeking through `Sea.stock`, `Sea.luck` and `Weather.gale`, which are all that read a sea or a season's gales today. They wouldn't notice a new way to read those, or code that worked them out from the season's number.
-- They're about calls that return, and don't rule out a panic. Indexes, overflow, and that undo never meets a plan from before the last week played, are checked as the program runs.
+- They don't say that a projection is any good, or that a forecast is narrow enough to be useful.
+- "No peeking" watches the three functions that read a sea or its gales today: `Sea.stock`, `Sea.luck` and `Weather.gale`. Projections call them too, on the seas and gales that they imagine. The proofs wouldn't notice a new way to reach the real ones, such as working them out from the season's number.
+- They don't rule out a crash. The program checks as it runs for a bad index, an overflow, or an undo that would reach into a played week, and stops if it finds one.
 
 ## What's only tested
 - That a season's number and plan always give the same result. src/records.tests has six calm seasons and three with gales on record, to the krone and the kilogram, and each number in the tables of src/fishery.stet has a part in them.
