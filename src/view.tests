@@ -145,6 +145,20 @@ test "a week that has been played can't be changed" {
   expect not frame_after(keys + right).text().contains("That week has been played")
 }
 
+const played_week_notice = "That week has been played. You can only change the weeks ahead."
+
+test "f on a played week is refused, and so is the order that it already has, but u still works" {
+  var state = App.new(7), session = ui.Session.new((80, 24))
+  _ = press("{play}{play}4f", edit session, edit state)
+  table = press(each("hhf", "hf", "h2", "hg"), edit session, edit state)
+  expect orders_of(table, "Terna") == "Terna Ves g Ves g" + " Mal g".repeat(6)
+  expect line_of(table, "That week") == played_week_notice
+
+  expect orders_of(press("u", edit session, edit state), "Terna")
+    == "Terna Ves g Ves g Mal g" + " Ves g".repeat(5)
+  expect orders_of(press("u", edit session, edit state), "Terna") == "Terna" + " Ves g".repeat(8)
+}
+
 test "the allowances fill as the weeks are played, until the redfish is gone" {
   expect line_after("", "Cod").contains("0 of 170 t")
   expect frame_after(play).text().contains("4026 of 7000 kg")
