@@ -31,6 +31,14 @@ pub type App {
   claim if @question is some(:sail(week)) { @season.next_week() == week }
   // Nothing that the player does, not even undo, reaches back into a week that has been played.
   claim every method { @season.continues(old @season) }
+  // While a played week is selected, only undo changes the plan, and only undo or sailing changes
+  // what there is to undo.
+  claim every method except [undo, adopt] {
+    if (old @season).is_played(old @week) { @season.plan == old @season.plan }
+  }
+  claim every method except [undo, sail] {
+    if (old @season).is_played(old @week) { @earlier_plans == old @earlier_plans }
+  }
 
 pub fn App.new(season_number: SeasonNumber, has_gales: Bool = false) -> App {
   start(Season.new(season_number, has_gales))

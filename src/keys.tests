@@ -54,6 +54,16 @@ fn Model.season(self) -> Season {
   season
 }
 
+// Returns the message for a key that's refused, and so changes nothing.
+fn Model.refusal(self, key: Str) -> Text? {
+  if @page is not :planner or @is_asking_to_sail or @is_asking_to_quit { return none }
+  if keys_in("123456pgstf").has(key) and @week < @played {
+    return "That week has been played. You can only change the weeks ahead."
+  }
+
+  none
+}
+
 fn Model.press(edit self, key: Str) {
   if @is_asking_to_quit {
     @has_ended = key == "y"
@@ -110,7 +120,7 @@ fn Model.press_in_planner(edit self, key: Str) {
     if week == @week or key == "f" { plan.weeks[week][@row] = order }
   }
 
-  if plan != @plan() and plan.weeks[..@played] == @plan().weeks[..@played] { @plans.push(plan) }
+  if plan != @plan() { @plans.push(plan) }
 }
 
 fn Model.sail(edit self) {
@@ -134,7 +144,9 @@ fn check_keys(number: SeasonNumber, keys: [Text], has_gales: Bool = false) {
   for key in keys {
     session.send_keys(key)
     screen = render(edit session, edit state).text()
-    if key == "n" and model.page is :result {
+    if model.refusal(key) is some(message) {
+      expect screen.lines()[22] == message
+    } else if key == "n" and model.page is :result {
       model = Model { number: state.season.number, has_gales, plans: [Plan.habitual()] }
     } else {
       model.press(key)
