@@ -17,6 +17,7 @@
 11. The gale announced is the gale that blows, and nothing that I'm shown depends on a gale that hasn't been announced.
 12. Only the plan carries over to another go. The table, the projection and the hauls are those that I'd get by starting that season by its number and typing the same orders.
 13. With the plan unchanged, another go ends with the same earnings as the last, to the krone.
+14. An order on a played week never changes my plan, the selection or undo.
 
 ## Other rules
 - A week has six fishing days. A boat pays its costs only for the days that it fishes, so port is free. A trip can lose money.
@@ -38,7 +39,8 @@
 - The target is what the crews still lack of a living, added up, divided by the redfish left, and rounded up. A crew with 750,000 or more lacks nothing, and its surplus helps nobody else. Only played weeks count. When no crew lacks anything, the target is 0, and the line says "Every crew has its living."
 - Weights, money and odds are rounded down on the screen, at both ends of a range. The final score is exact.
 - The first plan has every boat on its home ground with its usual net, and nearly always runs out of redfish.
-- Undo goes back no further than the last week played.
+- With a played week selected, 1 to 6, p, g, s, t and f say "That week has been played. You can only change the weeks ahead.", even for the order that the week already has.
+- u undoes my last change, whichever week is selected. It goes back no further than the last week played.
 - A score of 950,000 kroner is called a good season, and 1,150,000 a great one.
 - Nothing is saved, so q asks before giving up a season. Ctrl-C doesn't ask.
 - Seasons are numbered from 1.

@@ -3,7 +3,7 @@
 import ./fishery { Boat, Ground, Net, Week, boat_count, week_count }
 import ./plans { Order, Plan }
 import ./projections { Outlook }
-import ./seasons { AlreadyPlayed, Season, SeasonNumber }
+import ./seasons { Season, SeasonNumber }
 
 pub type Page = planner | haul(Week) | result | help
 
@@ -80,29 +80,31 @@ pub fn App.choose_net(edit self, net: Net) {
 pub fn App.fill_row(edit self) { @give_order(@selected_order(), until: week_count - 1) }
 
 fn App.give_order(edit self, order: Order, until: Week) {
-  var plan = copy @season.plan
-  for week in @week..=until { plan.set(week, @boat, order) }
-  @notice.clear()
+  claim if (old @season).is_played(old @week) { self == App { ..old self, notice: @notice } }
 
-  before = @season.plan
-  @adopt(plan) catch AlreadyPlayed(_) {
+  if @season.is_played(@week) {
     @notice = "That week has been played. You can only change the weeks ahead."
     return
   }
 
-  if plan != before { @earlier_plans.push(before) }
+  var plan = copy @season.plan
+  for week in @week..=until { plan.set(week, @boat, order) }
+  @notice.clear()
+  if plan != @season.plan { @earlier_plans.push(@season.plan) }
+  @adopt(plan)
 }
 
 pub fn App.undo(edit self) {
   @notice.clear()
   plan = @earlier_plans.pop() else return @notice.add("There's no change of plan to undo.")
-  @adopt(plan) catch _ {
-    panic("the earlier plans are dropped whenever a week is played")
-  }
+  @adopt(plan)
 }
 
 fn App.adopt(edit self, plan: Plan) {
-  @season.revise(plan)
+  @season.revise(plan) catch _ {
+    panic("orders are for the weeks ahead, and sailing drops the earlier plans")
+  }
+
   @outlook = @season.outlook()
 }
 
