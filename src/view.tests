@@ -611,9 +611,20 @@ test "r does nothing on the help of a season that's over" {
   expect frame_after_each([play.repeat(2), escape, "?r"]).text() == frame_after("?").text()
 }
 
-test "before any week is played, r keeps the plan, and starts the selection and undo afresh" {
-  expect frame_after("jl4r").runs() == frame_after("jl4kh").runs()
-  expect frame_after("jl4ru").text().contains("There's no change of plan to undo.")
+test "until the season is over, r on the table says so, and leaves the selection and undo alone" {
+  var state = App.new(7), session = ui.Session.new((80, 24))
+  table = press("jll4fr", edit session, edit state)
+  expect state.boat is :lunde and state.week == 2
+  expect orders_of(table, "Lunde") == "Lunde Røs g Røs g" + " Mal g".repeat(6)
+  expect line_of(table, "You can") == "You can play this season again once it's over."
+
+  expect orders_of(press("u", edit session, edit state), "Lunde")
+    == "Lunde Røs g Røs g Mal g" + " Røs g".repeat(5)
+  expect orders_of(press("u", edit session, edit state), "Lunde") == "Lunde" + " Røs g".repeat(8)
+
+  later = press("{play}r", edit session, edit state)
+  expect line_of(later, "You can") == line_of(table, "You can")
+  expect line_of(later, "Week").starts_with("Week 1 [2]")
 }
 
 test "the result and the help give the key for another go" {
