@@ -58,6 +58,11 @@ fn start(season: Season) -> App { App { season, outlook: season.outlook() } }
 // In the middle of a season, another go would take back the weeks that have been played.
 pub fn App.can_play_again(self) -> Bool { @season.is_over() or not @season.is_played(0) }
 
+// Whether every change that could be undone in `earlier` still can be.
+pub spec fn App.keeps_undo_of(self, earlier: App) -> Bool {
+  earlier.earlier_plans.is_prefix_of(@earlier_plans)
+}
+
 pub fn App.selected_order(self) -> Order { @season.plan.order(@week, @boat) }
 
 // The selection stops at the table's edges.

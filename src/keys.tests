@@ -61,6 +61,7 @@ fn Model.refusal(self, key: Str) -> Text? {
     return "That week has been played. You can only change the weeks ahead."
   }
 
+  if key == "r" and @played < 8 { return "You can play this season again once it's over." }
   none
 }
 
@@ -84,7 +85,7 @@ fn Model.press(edit self, key: Str) {
     return
   }
 
-  if key == "r" and @page is :planner | :result and @played is 0 | 8 {
+  if key == "r" and @page is :planner | :result and @played == 8 {
     self = Model { number: @number, has_gales: @has_gales, plans: [@plan()] }
     return
   }

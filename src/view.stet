@@ -20,6 +20,17 @@ pub fn show(edit state: App) {
   // No key takes back a played week, or starts another season, until this one is over.
   claim (old state).season.is_over() or state.season.continues((old state).season)
 
+  // Until then, only undoing or sailing costs the player a step of undo, and the selection stays
+  // where it is unless the player moves it or sails.
+  claim (old state).season.is_over()
+    or state.keeps_undo_of(old state)
+    or App.undo called
+    or App.sail called
+  claim (old state).season.is_over()
+    or (state.boat == (old state).boat and state.week == (old state).week)
+    or App.move_by called
+    or App.sail called
+
   // No week is played unless the player was being asked to sail, and answers y.
   claim before Season.play_week {
     (old state).question is some(:sail(_)) and last ui.is_pressed(:char('y')) returned true
