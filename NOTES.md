@@ -1,7 +1,7 @@
 # Notes
 
 ## Open questions about the spec
-- Should r work in the middle of a season? The ticket "Another go at the same season" gives it to the table, and doesn't say when. But there it would take back the weeks played, which rule 6 forbids, and the ticket doesn't name that rule. So r does nothing from the first week played until the season is over. To allow it, change rule 6, and say whether r should ask first, as q does.
+None.
 
 ## Rules that must always hold
 1. Every fish caught counts against its species' allowance, wanted or not, and nothing else does.
@@ -17,7 +17,7 @@
 11. The gale announced is the gale that blows, and nothing that I'm shown depends on a gale that hasn't been announced.
 12. Only the plan carries over to another go. The table, the projection and the hauls are those that I'd get by starting that season by its number and typing the same orders.
 13. With the plan unchanged, another go ends with the same earnings as the last, to the krone.
-14. An order on a played week never changes my plan, the selection or undo.
+14. An order on a played week, or r before the season ends, never changes my plan, the selection or undo.
 
 ## Other rules
 - A week has six fishing days. A boat pays its costs only for the days that it fishes, so port is free. A trip can lose money.
@@ -31,7 +31,7 @@
 - Once the season is over, Enter on the table shows the result without asking.
 - Once every ground is closed, the season ends at once.
 - Once the season is over, won or lost, r on the table or the result starts another go without asking. All 40 orders are as I left them, whether or not the boat sailed, and a boat in port keeps its net. Terna's week 1 is selected, and there's nothing to undo.
-- r also works on the table before any week is played, where all that it changes is the selection and undo. It does nothing on the help, on a week's report, or while a question is up.
+- Until the season is over, r on the table says "You can play this season again once it's over." r does nothing on the help, on a week's report, or while a question is up.
 - One trip's forecast covers all that it could catch in six days, or in the days that the announced gale leaves it. The season's ranges and odds come from 500 imagined seas, and a range leaves out the 24 lowest and 24 highest. They suppose that you keep to the plan, and a haul can widen them.
 - A season's ranges and odds are likely, and not promised.
 - Of the stocks that the hauls leave possible, the imagined seas have the poorer ones more often, since those are likelier to have given the same hauls.

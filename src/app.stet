@@ -55,8 +55,12 @@ pub fn App.again(self) -> App {
 
 fn start(season: Season) -> App { App { season, outlook: season.outlook() } }
 
-// In the middle of a season, another go would take back the weeks that have been played.
-pub fn App.can_play_again(self) -> Bool { @season.is_over() or not @season.is_played(0) }
+// Says why a key did nothing.
+pub fn App.refuse(edit self, reason: Str) { @notice = reason }
+
+pub spec fn App.differs_only_in_notice(self, other: App) -> Bool {
+  self == App { ..other, notice: @notice }
+}
 
 // Whether every change that could be undone in `earlier` still can be.
 pub spec fn App.keeps_undo_of(self, earlier: App) -> Bool {
@@ -85,11 +89,10 @@ pub fn App.choose_net(edit self, net: Net) {
 pub fn App.fill_row(edit self) { @give_order(@selected_order(), until: week_count - 1) }
 
 fn App.give_order(edit self, order: Order, until: Week) {
-  claim if (old @season).is_played(old @week) { self == App { ..old self, notice: @notice } }
+  claim if (old @season).is_played(old @week) { @differs_only_in_notice(old self) }
 
   if @season.is_played(@week) {
-    @notice = "That week has been played. You can only change the weeks ahead."
-    return
+    return @refuse("That week has been played. You can only change the weeks ahead.")
   }
 
   var plan = copy @season.plan
@@ -101,7 +104,7 @@ fn App.give_order(edit self, order: Order, until: Week) {
 
 pub fn App.undo(edit self) {
   @notice.clear()
-  plan = @earlier_plans.pop() else return @notice.add("There's no change of plan to undo.")
+  plan = @earlier_plans.pop() else return @refuse("There's no change of plan to undo.")
   @adopt(plan)
 }
 

@@ -83,12 +83,17 @@ fn handle_page_keys(edit state: App) {
 }
 
 fn handle_again_key(edit state: App) {
-  claim (old state).season.is_over() or state.season == (old state).season
+  claim (old state).season.is_over() or state.differs_only_in_notice(old state)
 
   // It never costs the player an order.
   claim state.season.plan == (old state).season.plan
 
-  if state.can_play_again() and ui.is_pressed(:char('r')) { state = state.again() }
+  if not ui.is_pressed(:char('r')) { return }
+  if state.season.is_over() {
+    state = state.again()
+  } else {
+    state.refuse("You can play this season again once it's over.")
+  }
 }
 
 fn sail_dialog(edit state: App, week: Week) {

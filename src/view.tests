@@ -599,12 +599,21 @@ test "a boat in port keeps its net for another go, in a week that it never reach
   expect ui.highlighted_text(frame_in(Season.new(7), "{keys}6")).trim() == "Nor s"
 }
 
-test "r does nothing on the help, on a report, under a question or in the middle of a season" {
+test "r does nothing on the help, on a report or under a question" {
   var state = App.new(7), session = ui.Session.new((80, 24))
-  _ = press(each("j4?", "j4{sail}", "j4\r", "j4q", play, "{play}j4h"), edit session, edit state)
+  _ = press(each("j4?", "j4{sail}", "j4\r", "j4q"), edit session, edit state)
   before = state
   _ = press("r", edit session, edit state)
   expect state == before
+}
+
+test "in the middle of a season, r on the table changes nothing but the message" {
+  var state = App.new(7), session = ui.Session.new((80, 24))
+  _ = press(each(play, "{play}j4h"), edit session, edit state)
+  var expected = copy state
+  expected.refuse("You can play this season again once it's over.")
+  _ = press("r", edit session, edit state)
+  expect state == expected
 }
 
 test "r does nothing on the help of a season that's over" {
