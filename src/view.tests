@@ -226,6 +226,39 @@ test "once every crew has its living, the target is 0" {
     == "Worth is kroner earned per kg of redfish. Every crew has its living."
 }
 
+fn advice_of(table: Frame) -> Text { copy table.text().lines()[22] }
+
+test "the target is shown beside the warning about a closure" {
+  expect advice_of(frame_in(Season.new(7), "ll")).ends_with(": 46%. The fleet must average 536.")
+
+  var state = App.new(7), session = ui.Session.new((80, 24))
+  expect advice_of(press(play.repeat(2), edit session, edit state)).contains(": 100%.")
+  for _ in Boat.all {
+    for keys in ["", "l", "l", "l", "l", "l"] {
+      expect advice_of(press(keys, edit session, edit state)).ends_with("must average 1830.")
+    }
+
+    _ = press("jhhhhh", edit session, edit state)
+  }
+}
+
+test "the target for the last kilogram of redfish fits, with the warning and a gale" {
+  table = frame_in(Season.new(5024, has_gales: true), play.repeat(3))
+  expect advice_of(table).ends_with(": 100%. The fleet must average 1265706.")
+  expect line_of(table, "Terna in").starts_with("Terna in week 4, with a gillnet")
+  expect line_of(table, "Terna in").ends_with("[4] Gale: Fugløybanken to Nordkapp, 6 days")
+}
+
+test "that every crew has its living is shown beside the warning too" {
+  table = frame_in(Season.new(5), "jjjsfjsfkkkk" + play.repeat(7))
+  expect line_of(table, "Terna in").starts_with("Terna in week 8")
+  expect advice_of(table).ends_with(": 100%. Every crew has its living.")
+}
+
+test "the help says what a green Worth means" {
+  expect frame_after("?").text().contains("A green Worth meets the target")
+}
+
 test "a closed ground says which species closed it" {
   keys = chase_haddock + play.repeat(7)
   expect line_after(keys, "4 Malangen") == "4 Malangen Closed: no haddock allowance is left"
