@@ -296,12 +296,13 @@ fn check_grounds(lines: [Text], season: Season, week: Week, boat: Boat) {
     some(worth) => " The fleet must average {worth}."
   }
 
-  expect lines[8]
-    == if risk >= 10 {
-      "Odds that a closed ground costs this trip a day or more: {risk}%"
-    } else {
-      "Worth is kroner earned per kg of redfish.{target}"
-    }
+  advice = if risk >= 10 {
+    "Odds that a closure cuts this trip short: {risk}%."
+  } else {
+    "Worth is kroner earned per kg of redfish."
+  }
+
+  expect lines[8] == advice + target
 }
 
 // `is_after_sailing` is for the page that follows the week, where each haul has its forecast.

@@ -138,6 +138,23 @@ fn render(edit session: ui.Session, edit state: App) -> Frame {
   session.render((edit provider) => with ui.View = edit provider { view.show(edit state) })
 }
 
+fn is_listing_grounds(screen: Str) -> Bool { screen.contains("6 Nordkapp") }
+
+fn is_refusing(screen: Str) -> Bool {
+  [
+    "That week has been played.",
+    "You can play this season again",
+    "no change of plan to undo.",
+  ].any(message => screen.contains(message))
+}
+
+fn shows_target(screen: Str, season: Season) -> Bool {
+  target = season.needed_worth() else return false
+  screen.contains(
+    if target == 0 { "Every crew has its living." } else { "The fleet must average {target}." }
+  )
+}
+
 fn check_keys(number: SeasonNumber, keys: [Text], has_gales: Bool = false) {
   var state = App.new(number, has_gales), session = ui.Session.new((80, 24))
   var model = Model { number, has_gales, plans: [Plan.habitual()] }
@@ -159,6 +176,8 @@ fn check_keys(number: SeasonNumber, keys: [Text], has_gales: Bool = false) {
     expect state.season == model.season()
     expect (state.week, Int(state.boat)) == (model.week, model.row)
     expect state.page == model.page
+    expect shows_target(screen, state.season)
+      == (is_listing_grounds(screen) and not is_refusing(screen))
     expect screen.contains("Give up this season?") == model.is_asking_to_quit
     expect screen.contains("Sail week") == model.is_asking_to_sail
     expect screen.contains("Sail week {model.played + 1}?") == model.is_asking_to_sail
