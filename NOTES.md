@@ -18,6 +18,7 @@ None.
 12. Only the plan carries over to another go. The table, the projection and the hauls are those that I'd get by starting that season by its number and typing the same orders.
 13. With the plan unchanged, another go ends with the same earnings as the last, to the krone.
 14. An order on a played week, or r before the season ends, never changes my plan, the selection or undo.
+15. Whenever the list of grounds is shown, so is the whole target, unless a message about a refused key covers it.
 
 ## Other rules
 - A week has six fishing days. A boat pays its costs only for the days that it fishes, so port is free. A trip can lose money.
@@ -37,6 +38,7 @@ None.
 - Of the stocks that the hauls leave possible, the imagined seas have the poorer ones more often, since those are likelier to have given the same hauls.
 - A ground's Worth takes each stock at the middle of its estimate. It's green just when it's at least the target.
 - The target is what the crews still lack of a living, added up, divided by the redfish left, and rounded up. A crew with 750,000 or more lacks nothing, and its surplus helps nobody else. Only played weeks count. When no crew lacks anything, the target is 0, and the line says "Every crew has its living."
+- The target's line starts with "Odds that a closure cuts this trip short: N%." if those are 10% or more for the selected cell, and otherwise with "Worth is kroner earned per kg of redfish." A trip is cut short if it loses a day or more.
 - Weights, money and odds are rounded down on the screen, at both ends of a range. The final score is exact.
 - The first plan has every boat on its home ground with its usual net, and nearly always runs out of redfish.
 - With a played week selected, 1 to 6, p, g, s, t and f say "That week has been played. You can only change the weeks ahead.", even for the order that the week already has.

@@ -29,6 +29,7 @@ const signs: [(Str, Str)] = [
   ("Run", "How the wanted fish are running: ↑ rising, * at its peak, ↓ falling."),
   ("+1", "Another of your boats is there, and each catches less of them."),
   ("Worth", "Kroner earned per kg of redfish, with ? if nobody has tried there."),
+  ("", "A green Worth meets the target, which is what the fleet must average."),
   ("--gales", "Start the game with this option for a gale of 3 to 6 days each week."),
   ("~", "This week's gale covers that ground, and holds the boat in port from"),
   ("", "Monday, or Skarven and Havørn for half as long. Later gales are secret."),
@@ -40,8 +41,8 @@ pub fn draw() -> Frame {
   var page = Frame.new((look.columns, look.rows))
   look.put_rule(edit page, 0, "THE FISH YOU DIDN'T WANT")
   for row, line in story.lines() { page.put(0, 1 + row, line, plain) }
-  put_glossary(edit page, 9, keys)
-  put_glossary(edit page, 16, signs)
+  put_glossary(edit page, 8, keys)
+  put_glossary(edit page, 15, signs)
   look.put_keys(edit page, [("Enter", "go to the table"), ("q", "quit")])
   page
 }

@@ -73,17 +73,18 @@ fn draw_advice(edit page: Frame, row: Int, state: App) {
 
   risk = state.outlook.odds_of_closure(state.week, state.boat)
   if risk >= look.notable_risk {
-    warning = "Odds that a closed ground costs this trip a day or more: {risk}%"
-    page.put(0, row, warning, look.risk_style(risk))
+    page.put(0, row, "Odds that a closure cuts this trip short: {risk}%.", look.risk_style(risk))
   } else {
     page.put(0, row, "Worth is kroner earned per kg of redfish.", faint)
-    needed = state.season.needed_worth() else return
-    target = if needed == 0 {
-      "Every crew has its living."
-    } else {
-      "The fleet must average {needed}."
-    }
-
-    page.append(" {target}", faint)
   }
+
+  // Either of those leaves room for the longest target.
+  needed = state.season.needed_worth() else return
+  target = if needed == 0 {
+    "Every crew has its living."
+  } else {
+    "The fleet must average {needed}."
+  }
+
+  page.append(" {target}", faint)
 }

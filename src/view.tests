@@ -479,9 +479,9 @@ test "the question can name the whole fleet without covering the gale's name" {
 
 test "a closure's mark comes before the gale's, and counts only the days that the gale leaves" {
   late = frame_in(season_in_third_gale(days: 5), "")
-  expect marks_in(late, 2).starts_with("!!") and late.text().contains("Odds that a closed ground")
+  expect marks_in(late, 2).starts_with("!!") and late.text().contains("Odds that a closure")
   held = frame_in(season_in_third_gale(days: 6), "")
-  expect marks_in(held, 2).starts_with("~~") and not held.text().contains("Odds that a closed")
+  expect marks_in(held, 2).starts_with("~~") and not held.text().contains("Odds that a closure")
 }
 
 test "once every ground is closed, no gale is named for the weeks that pass" {
