@@ -67,3 +67,32 @@ test "--gales needs no number, and a number alone has no gale" {
   expect main() == 0
   expect Stdout.out.contains("Gale:") == (argument == "--gales")
 }
+
+// This plays a week, and closes its report. On the result, it does nothing.
+const play = "\ry\r"
+
+// All that's printed once the terminal has left the game's screen.
+fn printed() -> Text {
+  output = Stdout.out.utf8_lossy()
+  (_, rest) = output.cut_text("\x1b[?1049l")
+  copy (rest else panic("it didn't leave the screen"))
+}
+
+test "q prints the score of each go that was played to its end, and of no other" {
+  run_as_written()
+  Env.arguments = ["7"]
+  Stdin.after(1s, "\r" + play.repeat(3) + "\x1b")
+  Stdin.after(2s, "\rr4f" + play.repeat(8) + "r{play}qy")
+  expect main() == 0
+  expect printed()
+    == "Season 7: the poorest boat earned 233,862 kr.\n"
+      + "Season 7: the poorest boat earned 262,692 kr.\n"
+}
+
+test "Ctrl-C in a new season prints the goes before it, even if their scores are the same" {
+  run_as_written()
+  Env.arguments = ["--gales", "7"]
+  Stdin.after(1s, "\r" + play.repeat(3) + "r" + play.repeat(3) + "n\x03")
+  expect main() == 130
+  expect printed() == "Season 7 with gales: the poorest boat earned 81,642 kr.\n".repeat(2)
+}
