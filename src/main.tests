@@ -2,6 +2,8 @@
 import sockets { FakeSignals }
 import system { FakeEnv, FakeLog, FakeStdin, FakeStdout }
 import unix { FakeTerminal }
+import ./fishery { Ground }
+import ./plans { Order }
 
 with Env = FakeEnv.new(),
   Log = FakeLog.new(),
@@ -95,4 +97,61 @@ test "Ctrl-C in a new season prints the goes before it, even if their scores are
   Stdin.after(1s, "\r" + play.repeat(3) + "r" + play.repeat(3) + "n\x03")
   expect main() == 130
   expect printed() == "Season 7 with gales: the poorest boat earned 81,642 kr.\n".repeat(2)
+}
+
+// A go that's played to its end, with Terna on one ground, and how the player goes on from it.
+data Go { ground: Ground, next: Next }
+type Next = again_from_result | again_from_table | new_season(ShortNumber)
+type ShortNumber = Int where 1 <= it <= 99_999
+type Goes = List<Go> where it.size <= 3
+
+// How many of the keys that play a whole season are pressed in the last go.
+type KeyCount = Int where 0 <= it <= 24
+
+// Returns the line for a go, or nothing if it isn't over after this many weeks.
+fn line_for(take season: Season, weeks: Int) -> Text {
+  for _ in 0..weeks { _ = season.play_week() }
+  if weeks < 8 and Ground.all.any(ground => season.books.is_open(ground)) { return "" }
+  name = "Season {season.number}" + if season.has_gales() { " with gales" } else { "" }
+  "{name}: the poorest boat earned {season.books.score().with_commas()} kr.\n"
+}
+
+test "whatever goes are played, quitting prints the finished ones, once each and in order" (
+  number: SeasonNumber,
+  has_gales: Bool,
+  goes: Goes,
+  last_keys: KeyCount,
+  is_interrupted: Bool,
+) {
+  run_as_written()
+  Env.arguments = if has_gales { ["--gales", "{number}"] } else { ["{number}"] }
+  var season = Season.new(number, has_gales), expected = "", groups: List<Text> = ["\r"]
+  for go in goes {
+    var plan = copy season.plan
+    for week in 0..8 {
+      plan.set(week, :terna, Order { ground: go.ground, net: :gillnet })
+    }
+
+    season.revise(plan)
+    expected += line_for(season, 8)
+    groups.push("{Int(go.ground) + 1}f" + play.repeat(8))
+    match go.next {
+      :again_from_result => groups.push("r")
+      :again_from_table => groups.append(["\x1b", "r"])
+      :new_season(next) => {
+        Random.below.answer_next(next - 1)
+        season = Season.new(next, has_gales)
+        groups.push("n")
+      }
+    }
+  }
+
+  // Each y plays a week.
+  ending = play.repeat(8).first_bytes(last_keys)
+  expected += line_for(season, ending.count("y"))
+  groups.push(ending + if is_interrupted { "\x03" } else { "qy" })
+
+  for at, keys in groups { Stdin.after(1s * (at + 1), keys) }
+  expect main() == if is_interrupted { 130 } else { 0 }
+  expect printed() == expected
 }
