@@ -44,7 +44,8 @@ None.
 - With a played week selected, 1 to 6, p, g, s, t and f say "That week has been played. You can only change the weeks ahead.", even for the order that the week already has.
 - u undoes my last change, whichever week is selected. It goes back no further than the last week played.
 - A score of 950,000 kroner is called a good season, and 1,150,000 a great one.
-- Nothing is saved, so q asks before giving up a season. Ctrl-C doesn't ask.
+- Nothing is saved, so q asks before giving up a season. Ctrl-C doesn't ask, and nor do n and q on the result.
+- Quitting, by q or Ctrl-C, prints a line such as "Season 7: the poorest boat earned 233,862 kr." for every go that I played to its end, once each, in the order played. A go has ended as soon as its last week is played, even if that report is still open. An unfinished go prints nothing, and earlier goes show nowhere on the screen.
 - Seasons are numbered from 1.
 - While the terminal is too small, the only thing that a key can do is quit. A question about sailing waits until there's room again.
 

@@ -10,6 +10,13 @@ pub type Page = planner | haul(Week) | result | help
 // What the player is asked before a step that can't be undone.
 pub type Question = sail(Week) | quit
 
+// How a go ended.
+pub data Score { season_title: Text, kroner: Int }
+
+fn score_of(season: Season) -> Score {
+  Score { season_title: season.title(), kroner: season.books.score() }
+}
+
 pub type App {
   pub readonly season: Season,
   // This is the season's outlook, kept so that it isn't worked out again for every frame.
@@ -23,6 +30,8 @@ pub type App {
   earlier_plans: List<Plan> = [],
   // Why the last key did nothing. This is usually empty.
   pub readonly notice: Text = "",
+  // Every go that has been played to its end, in order. These are only shown on quitting.
+  pub readonly scores: List<Score> = [],
 }
   // The projection on the screen is never out of date.
   claim @outlook == @season.outlook()
@@ -41,19 +50,26 @@ pub type App {
   }
 
 pub fn App.new(season_number: SeasonNumber, has_gales: Bool = false) -> App {
-  start(Season.new(season_number, has_gales))
+  start(Season.new(season_number, has_gales), scores: [])
 }
 
-// Another go at the season. Of the interface's state, nothing carries over.
+// Another season of the same kind.
+pub fn App.new_season(self, number: SeasonNumber) -> App {
+  start(Season.new(number, @season.has_gales()), copy @scores)
+}
+
+// Another go at the season. Of the interface's state, only the scores carry over.
 pub fn App.again(self) -> App {
-  claim result.season == @season.again()
+  claim result.season == @season.again() and result.scores == @scores
   claim result.page is :planner and result.question is none and result.notice.is_empty()
   claim result.boat is :terna and result.week == 0 and result.earlier_plans.is_empty()
 
-  start(@season.again())
+  start(@season.again(), copy @scores)
 }
 
-fn start(season: Season) -> App { App { season, outlook: season.outlook() } }
+fn start(season: Season, take scores: List<Score>) -> App {
+  App { season, outlook: season.outlook(), scores }
+}
 
 // Says why a key did nothing.
 pub fn App.refuse(edit self, reason: Str) { @notice = reason }
@@ -65,6 +81,15 @@ pub spec fn App.differs_only_in_notice(self, other: App) -> Bool {
 // Whether every change that could be undone in `earlier` still can be.
 pub spec fn App.keeps_undo_of(self, earlier: App) -> Bool {
   earlier.earlier_plans.is_prefix_of(@earlier_plans)
+}
+
+// Whether the scores are those of `earlier`, followed by this go's just if it has ended since.
+pub spec fn App.has_scores_after(self, earlier: App) -> Bool {
+  if @season.is_over() and not earlier.season.is_over() {
+    @scores == earlier.scores + [score_of(@season)]
+  } else {
+    @scores == earlier.scores
+  }
 }
 
 pub fn App.selected_order(self) -> Order { @season.plan.order(@week, @boat) }
@@ -127,6 +152,7 @@ pub fn App.sail(edit self) {
   proved require @question is some(:sail(_))
 
   claim @season.plan == old @season.plan
+  claim @has_scores_after(old self)
   claim Season.play_week.calls.size == @season.reports.size - old @season.reports.size
 
   // The player loses the weeks that remain only if this one left every ground closed.
@@ -145,6 +171,7 @@ pub fn App.sail(edit self) {
 
   // No ground ever reopens, so there would be nothing to decide in the weeks that remain.
   if @season.books.is_every_ground_closed() { @season.play_to_end() }
+  if @season.is_over() { @scores.push(score_of(@season)) }
 
   @outlook = @season.outlook()
   @page = :haul(played)

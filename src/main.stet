@@ -56,9 +56,8 @@ fn main() -> u8 {
     return io.report(1, "bycatch: can't use the terminal: {e}")
   }
 
-  if app.season.is_over() {
-    score = app.season.books.score().with_commas()
-    Console.print("{app.season.title()}: the poorest boat earned {score} kr.")
+  for score in app.scores {
+    Console.print("{score.season_title}: the poorest boat earned {score.kroner.with_commas()} kr.")
   }
 
   match ending {

@@ -31,6 +31,9 @@ pub fn show(edit state: App) {
     or App.move_by called
     or App.sail called
 
+  // A go's score is kept when it ends. No key adds one at any other time, or changes or drops one.
+  claim state.has_scores_after(old state)
+
   // No week is played unless the player was being asked to sail, and answers y.
   claim before Season.play_week {
     (old state).question is some(:sail(_)) and last ui.is_pressed(:char('y')) returned true
@@ -65,6 +68,7 @@ fn handle_quit_key(edit state: App) {
 
 fn handle_page_keys(edit state: App) {
   claim (old state).season.is_over() or state.season.continues((old state).season)
+  claim state.has_scores_after(old state)
 
   match state.page {
     :planner => {
@@ -75,9 +79,7 @@ fn handle_page_keys(edit state: App) {
     :result => {
       handle_again_key(edit state)
       if ui.is_pressed(:escape) { state.close_page() }
-      if ui.is_pressed(:char('n')) {
-        state = App.new(random_season_number(), state.season.has_gales())
-      }
+      if ui.is_pressed(:char('n')) { state = state.new_season(random_season_number()) }
     }
   }
 }
@@ -85,8 +87,8 @@ fn handle_page_keys(edit state: App) {
 fn handle_again_key(edit state: App) {
   claim (old state).season.is_over() or state.differs_only_in_notice(old state)
 
-  // It never costs the player an order.
-  claim state.season.plan == (old state).season.plan
+  // It never costs the player an order or a score.
+  claim state.season.plan == (old state).season.plan and state.scores == (old state).scores
 
   if not ui.is_pressed(:char('r')) { return }
   if state.season.is_over() {
@@ -100,6 +102,7 @@ fn sail_dialog(edit state: App, week: Week) {
   proved require state.question == :sail(week)
 
   claim state.season.continues((old state).season)
+  claim state.has_scores_after(old state)
 
   // The dialog grows wider rather than taller, so that it doesn't cover the gale's name.
   warning = gale_warning(state.season, week)

@@ -1,5 +1,5 @@
 // A Session runs the view with no terminal.
-import ./app { app_showing }
+import ./app { app_showing, without_scores }
 import ./gales { Gale }
 import ./plans { Plan }
 import ./seasons { season_in_third_gale, season_with }
@@ -602,7 +602,9 @@ test "a second go can be planned afresh, and n after it has the skippers' first 
   expect line_of(result, "Your score") == "Your score is 615,036 kr, which is what Krykkja earned."
 
   _ = press("n", edit session, edit state)
-  expect state == App.new(state.season.number) and state.season.plan == Plan.habitual()
+  expect without_scores(state) == App.new(state.season.number)
+  expect state.season.plan == Plan.habitual()
+  expect state.scores.map(score => score.kroner) == [568_800, 615_036]
 }
 
 test "r on the table starts a season with gales again, and does nothing on its last report" {

@@ -52,7 +52,8 @@ fn main() {
   wait_for(terminal, edit screen, "Havørn   Nor s Nor s")
   play_season(terminal, edit screen)
   terminal.add("q".bytes)
-  wait_for(terminal, edit screen, "Season 1: the poorest boat earned 678,724 kr.")
+  score_line = "Season 1: the poorest boat earned 678,724 kr."
+  wait_for(terminal, edit screen, "{score_line}\n{score_line}")
 
   // Read to the end, since it can't end while the terminal's buffer is full.
   while tasks.limit_waits(10s, () => terminal.next()) is not none {}
