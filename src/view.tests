@@ -218,6 +218,18 @@ test "a Worth that equals the target is green, and one that's a krone short isn'
   expect higher_line.ends_with("average 656.") and same_worths[Int(Ground.malangen)] == "655"
 }
 
+test "a trip that loses money has a Worth below 0, which is rounded down" {
+  // At the middle of the estimates, this loses 4 kr a day, for 17 kg of redfish.
+  table = frame_in(Season.new(974), "2j2jj2sj2k")
+  expect line_of(table, "Skarven in").starts_with("Skarven in week 1, with a seine")
+  expect line_of(table, ">2 Vestfjorden").ends_with(" -1?")
+
+  late = frame_in(Season.new(7), "jjjjllllllls")
+  expect line_of(late, "1 Røstbanken").ends_with(" -150?")
+  expect line_of(late, "3 Egga").ends_with(" -7?")
+  expect line_of(late, ">6 Nordkapp").ends_with(" 1305?")
+}
+
 test "once every crew has its living, the target is 0" {
   keys = seine_everywhere + play.repeat(7)
   (_, worths) = worths_after(2152, keys)
