@@ -250,6 +250,15 @@ pub fn Chart.daily_guess(self, trip: Trip, species: Species) -> Size {
 
 // A guess at what the trip earns for each kilogram of redfish that it uses up.
 pub fn Chart.worth(self, trip: Trip) -> Int {
+  spec earned = trip.daily_earnings(species => @daily_guess(trip, species))
+  spec redfish = @daily_guess(trip, :redfish)
+
+  // It never promises more than the trip earns, and a krone more would.
+  claim result * redfish <= earned < (result + 1) * redfish
+
+  // A loss never passes for breaking even.
+  claim (result < 0) == (earned < 0)
+
   trip.daily_earnings(species => @daily_guess(trip, species)) / @daily_guess(trip, :redfish)
 }
 
