@@ -36,7 +36,7 @@ None.
 - One trip's forecast covers all that it could catch in six days, or in the days that the announced gale leaves it. The season's ranges and odds come from 500 imagined seas, and a range leaves out the 24 lowest and 24 highest. They suppose that you keep to the plan, and a haul can widen them.
 - A season's ranges and odds are likely, and not promised.
 - Of the stocks that the hauls leave possible, the imagined seas have the poorer ones more often, since those are likelier to have given the same hauls.
-- A ground's Worth takes each stock at the middle of its estimate. It's green just when it's at least the target.
+- A ground's Worth takes each stock at the middle of its estimate, and is rounded down, so a trip that loses money is Worth -1 or less. It's green just when it's at least the target.
 - The target is what the crews still lack of a living, added up, divided by the redfish left, and rounded up. A crew with 750,000 or more lacks nothing, and its surplus helps nobody else. Only played weeks count. When no crew lacks anything, the target is 0, and the line says "Every crew has its living."
 - The target's line starts with "Odds that a closure cuts this trip short: N%." if those are 10% or more for the selected cell, and otherwise with "Worth is kroner earned per kg of redfish." A trip is cut short if it loses a day or more.
 - Weights, money and odds are rounded down on the screen, at both ends of a range. The final score is exact.

@@ -259,7 +259,9 @@ pub fn Chart.worth(self, trip: Trip) -> Int {
   // A loss never passes for breaking even.
   claim (result < 0) == (earned < 0)
 
-  trip.daily_earnings(species => @daily_guess(trip, species)) / @daily_guess(trip, :redfish)
+  trip
+    .daily_earnings(species => @daily_guess(trip, species))
+    .floor_div(@daily_guess(trip, :redfish))
 }
 
 // A chart holds nothing but which stocks are still possible, and how many hauls have shown that.
