@@ -1,12 +1,12 @@
 // Reads the figures off the screens, and compares each with the one that belongs there. What has
 // happened is added up afresh from the hauls, and not taken from the books.
 import random
-import extra/term_ui as ui
-import extra/tui { Color, Frame }
+import extra/tui { Color }
 import ./accounts { is_held }
-import ./app { App, app_showing }
+import ./app { app_showing }
 import ./balance { played_carefully }
 import ./charts { Chart }
+import ./driver { Game, Screen }
 import ./fishery { Boat, Ground, Net, Species, Week }
 import ./gales { Gale }
 import ./hauls { Haul }
@@ -14,7 +14,6 @@ import ./look { amount, money, money_range, span, weight, weight_range }
 import ./plans { Order, Plan }
 import ./seasons { Season, SeasonNumber }
 import ./trips { Trip }
-import ./view
 
 type WeeksPlayed = Int where 0 <= it <= 8
 
@@ -69,19 +68,12 @@ fn season_after(
   season
 }
 
-fn frame_of(take state: App, height: Int = 24) -> Frame {
-  var session = ui.Session.new((80, height))
-  session.render((edit provider) => with ui.View = edit provider { view.show(edit state) })
-}
-
 // Returns the lines that aren't blank. A taller terminal only adds blank ones.
-fn screen_of(state: App, height: Int = 24) -> List<Text> {
-  frame_of(state, height).text().lines().filter(line => not line.is_blank()).map(line => copy line)
-}
+fn lines_of(screen: Screen) -> List<Text> { screen.rows().filter(line => not line.is_blank()) }
 
 // Returns the last number on a row, and its color.
-fn last_figure(frame: Frame, row: Int) -> (Int, Color)? {
-  run = try frame.runs()[row].last_where(each => each.text.bytes.any(byte => byte.is_digit()))
+fn last_figure(screen: Screen, row: Int) -> (Int, Color)? {
+  run = try screen.runs()[row].last_where(each => each.text.bytes.any(byte => byte.is_digit()))
   word = try run.text.words().last()
   (try word.trim_suffix("%").to_int(), run.style.color)
 }
@@ -346,39 +338,40 @@ fn color_of_risk(risk: Int) -> Color {
 }
 
 // The colors have to agree with the figures that they're on.
-fn check_colors(frame: Frame, target: Int?, is_showing_grounds: Bool) {
+fn check_colors(screen: Screen, target: Int?, is_showing_grounds: Bool) {
   // These rows end with the odds of a living, for the whole fleet and then for each boat.
   for row in [1, 3, 4, 5, 6, 7] {
-    if last_figure(frame, row) is some((odds, color)) { expect color == color_of_risk(100 - odds) }
+    if last_figure(screen, row) is some((odds, color)) { expect color == color_of_risk(100 - odds) }
   }
 
   for row in 10..14 {
-    if frame.text().lines()[row].ends_with("gone") { continue }
-    expect last_figure(frame, row) is some((risk, color)) and color == color_of_risk(risk)
+    if screen.rows()[row].ends_with("gone") { continue }
+    expect last_figure(screen, row) is some((risk, color)) and color == color_of_risk(risk)
   }
 
   if not is_showing_grounds { return }
   for row in 16..22 {
-    line = frame.text().lines()[row]
+    line = screen.rows()[row]
     if line.contains("Closed") or line.contains("Stormbound") { continue }
-    expect last_figure(frame, row) is some((worth, color))
+    expect last_figure(screen, row) is some((worth, color))
       and color == if target is some(least) and worth >= least { :green } else { :yellow }
   }
 }
 
 fn check_planner(season: Season, week: Week, boat: Boat) {
-  state = app_showing(season, :planner, week, boat)
-  lines = screen_of(state)
-  expect screen_of(state, height: 28) == lines
+  var game = Game.of(app_showing(season, :planner, week, boat))
+  screen = game.screen()
+  lines = lines_of(screen)
+  expect lines_of(game.resize(80, 28)) == lines
   expect lines[0].ends_with(" {name_of(season)}")
   check_score(lines[1], season)
   check_table(lines[2..9], season)
   check_allowances(lines[9..14], season)
   target = target_after(hauls_of(season))
-  check_colors(frame_of(state), target, is_showing_grounds: week >= season.reports.size)
+  check_colors(screen, target, is_showing_grounds: week >= season.reports.size)
   if week < season.reports.size {
     expect lines[14..21].map(line => words_of(line)) == haul_lines(season, week, false)
-    expect frame_of(state).text().lines()[21].trim() == announcement(season)
+    expect screen.rows()[21].trim() == announcement(season)
   } else {
     check_grounds(lines[14..23], season, week, boat)
   }
@@ -431,11 +424,11 @@ test "until a boat has fished, the planner is the same in every sea" (
 ) {
   var plan = copy drawn
   for past in 0..played { plan.weeks[past] = [Order { ground: none, net: :seine }; 5] }
-  here = screen_of(app_showing(season_after(number, plan, played), :planner, week, boat))
-  there = screen_of(app_showing(season_after(1, plan, played), :planner, week, boat))
+  here = Game.of(app_showing(season_after(number, plan, played), :planner, week, boat)).screen()
+  there = Game.of(app_showing(season_after(1, plan, played), :planner, week, boat)).screen()
 
   // The first line has the season's number.
-  expect here[1..] == there[1..]
+  expect here.rows()[1..] == there.rows()[1..]
 }
 
 // A gauge has 14 cells, and one is lit if any stock that belongs in it is within the bounds.
@@ -465,14 +458,14 @@ fn check_estimates(lines: [Text], before: Chart, after: Chart) {
 fn check_report(number: SeasonNumber, plan: Plan, week: Week, has_gales: Bool) {
   before = season_after(number, plan, week, has_gales)
   after = season_after(number, plan, week + 1, has_gales)
-  lines = screen_of(app_showing(after, :haul(week)))
+  screen = Game.of(app_showing(after, :haul(week))).screen()
+  lines = lines_of(screen)
   expected = haul_lines(after, week, is_after_sailing: true)
   expect lines[..expected.size].map(line => words_of(line)) == expected
   check_estimates(lines[expected.size..], before.chart, after.chart)
 
-  frame = frame_of(app_showing(after, :haul(week)))
   for haul in after.reports[week].hauls.filter(each => each.days > 0) {
-    expect last_figure(frame, 2 + 2 * Int(haul.trip.boat)) is some((_, color))
+    expect last_figure(screen, 2 + 2 * Int(haul.trip.boat)) is some((_, color))
       and (color == :red) == lost_a_day(after, haul)
   }
 
@@ -497,7 +490,8 @@ test "the report's figures are right for any plan" (number: SeasonNumber, plan: 
 }
 
 fn check_result(season: Season) {
-  lines = screen_of(app_showing(season, :result)).map(line => words_of(line.replace("│", " ")))
+  screen = Game.of(app_showing(season, :result)).screen()
+  lines = lines_of(screen).map(line => words_of(line.replace("│", " ")))
   hauls = hauls_of(season)
   score = lowest(boat => earned_in(hauls, boat))
   poorest = Boat.all.filter(boat => earned_in(hauls, boat) == score)[0]
@@ -511,7 +505,7 @@ fn check_result(season: Season) {
     expect lines[1] == "{poor} of the 5 crews didn't make a living."
   }
 
-  verdict = frame_of(app_showing(season, :result)).runs()[2][0]
+  verdict = screen.runs()[2][0]
   expect verdict.style.color == if poor == 0 { :green } else { :red }
 
   expect lines[2] == "Your score is {score.with_commas()} kr, which is what {poorest.title} earned."

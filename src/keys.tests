@@ -1,31 +1,19 @@
 // Presses keys in the real interface and in a plain model of it, and compares the two after each.
 import random
-import extra/term_ui as ui
-import extra/tui { Frame }
-import ./app { App, Page }
+import ./app { Page }
+import ./driver { Game, down, enter, escape, left, play, right, sail, seine_everywhere, up }
 import ./fishery { Boat, Ground, Net }
 import ./plans { Order, Plan }
 import ./seasons { Season, SeasonNumber }
-import ./view
-
-const up = "\x1b[A"
-const down = "\x1b[B"
-const right = "\x1b[C"
-const left = "\x1b[D"
-const escape = "\x1b"
-const enter = "\r"
 
 pub fn keys_in(text: Str) -> List<Text> { text.char_list().map(char => "{char}") }
 
 // Every key that does something.
 pub const game_keys = keys_in("123456pgstfurhjkl? qyn\r") + [up, down, left, right, escape]
 
-// This plays a week, and closes its report.
-const play = "\ry\r"
-
 // Enter and y come together more often than by chance, so that seasons get played.
 pub fn random_keys(seed: Int) -> List<Text> {
-  moves = game_keys.map(key => List.filled(1, key)) + List.filled(4, keys_in("\ry"))
+  moves = game_keys.map(key => List.filled(1, key)) + List.filled(4, keys_in(sail))
   var rng = random.new(seed)
   List.filled_by(60, _ => moves[rng.below(moves.size)]).flat_map(move => copy move)
 }
@@ -134,10 +122,6 @@ fn Model.sail(edit self) {
   if @played < 8 { @week = @played }
 }
 
-fn render(edit session: ui.Session, edit state: App) -> Frame {
-  session.render((edit provider) => with ui.View = edit provider { view.show(edit state) })
-}
-
 fn is_listing_grounds(screen: Str) -> Bool { screen.contains("6 Nordkapp") }
 
 fn is_refusing(screen: Str) -> Bool {
@@ -156,12 +140,12 @@ fn shows_target(screen: Str, season: Season) -> Bool {
 }
 
 fn check_keys(number: SeasonNumber, keys: [Text], has_gales: Bool = false) {
-  var state = App.new(number, has_gales), session = ui.Session.new((80, 24))
+  var game = Game.new(number, has_gales)
   var model = Model { number, has_gales, plans: [Plan.habitual()] }
-  _ = render(edit session, edit state)
+  _ = game.screen()
   for key in keys {
-    session.send_keys(key)
-    screen = render(edit session, edit state).text()
+    screen = game.press(key).text()
+    state = game.state
     if model.refusal(key) is some(message) {
       expect screen.lines()[22] == message
     } else if key == "n" and model.page is :result {
@@ -170,7 +154,7 @@ fn check_keys(number: SeasonNumber, keys: [Text], has_gales: Bool = false) {
       model.press(key)
     }
 
-    expect session.has_quit() == model.has_ended
+    expect game.has_quit() == model.has_ended
     if model.has_ended { return }
 
     expect state.season == model.season()
@@ -195,7 +179,7 @@ test "the keys agree with the model in a season with gales" (number: SeasonNumbe
 // These lead to every page and every question in season 1, where habit closes every ground in the
 // second week.
 pub fn openings() -> List<Text> {
-  pages: List<Text> = ["jl4", "4{play}j5", "{play}jh", "?", "\ry", "{play}\ry", "{play}{play}"]
+  pages: List<Text> = ["jl4", "4{play}j5", "{play}jh", "?", sail, "{play}{sail}", "{play}{play}"]
   questions: List<Text> = ["4q", "\r", "jl4\r", "{play}jh\r", "4\rq"]
   pages + questions
 }
@@ -210,8 +194,11 @@ test "every key agrees with the model on every page, and under every question" {
   for key in game_keys { check_keys(1, before + [key, "u"]) }
 }
 
+// From the last boat, each k in the seasons below selects another.
+const seine_then_havorn = "{seine_everywhere}jjjj"
+
 test "a whole season agrees with the model, with changes between the weeks" {
-  season = keys_in("sfjsfjsfjsfjsf" + "4k5u{play}".repeat(8))
+  season = keys_in(seine_then_havorn + "4k5u{play}".repeat(8))
   check_keys(1, season + [escape] + keys_in("1fu\rn2\ry"), has_gales: each(false, true))
 }
 
@@ -223,17 +210,16 @@ test "every key agrees with the model on the table of a season that's over" {
 
 test "a second go agrees with the model, and so does a third" {
   season = keys_in("4k5ujs{play}".repeat(8))
-  keys = keys_in("sfjsfjsfjsfjsf") + season + keys_in("ru") + season + [escape] + keys_in("ruq")
+  keys = keys_in(seine_then_havorn) + season + keys_in("ru") + season + [escape] + keys_in("ruq")
   check_keys(1, keys, has_gales: each(false, true))
 }
 
 test "a new season is one drawn at random" {
   var numbers = Set<Int>()
   for _ in 0..5 {
-    var state = App.new(1), session = ui.Session.new((80, 24))
-    session.send_keys("{play}{play}n")
-    _ = render(edit session, edit state)
-    _ = numbers.add(state.season.number)
+    var game = Game.new(1)
+    _ = game.press("{play}{play}n")
+    _ = numbers.add(game.state.season.number)
   }
 
   expect numbers.size > 1

@@ -2,6 +2,7 @@
 import sockets { FakeSignals }
 import system { FakeEnv, FakeLog, FakeStdin, FakeStdout }
 import unix { FakeTerminal }
+import ./driver { escape, play }
 import ./fishery { Ground }
 import ./plans { Order }
 
@@ -42,7 +43,7 @@ test "it says so if there's no terminal" {
 test "a number chooses the sea, and a finished season's score is left on the terminal" {
   run_as_written()
   Env.arguments = ["1"]
-  Stdin.after(1s, "\r\ry\r\ry\rq")
+  Stdin.after(1s, "\r{play}{play}q")
   expect main() == 0
   expect Stdout.out.ends_with("Season 1: the poorest boat earned 140,020 kr.\n")
 }
@@ -55,7 +56,7 @@ test "a season that isn't a number from 1 up is refused" {
 test "--gales plays a season with gales, before the number or after it" {
   run_as_written()
   Env.arguments = each(["--gales", "7"], ["7", "--gales"]).map(word => copy word)
-  Stdin.after(1s, "\r" + "\ry\r".repeat(4) + "q")
+  Stdin.after(1s, "\r" + play.repeat(4) + "q")
   expect main() == 0
   expect Stdout.out.ends_with("Season 7 with gales: the poorest boat earned 81,642 kr.\n")
 }
@@ -70,9 +71,6 @@ test "--gales needs no number, and a number alone has no gale" {
   expect Stdout.out.contains("Gale:") == (argument == "--gales")
 }
 
-// This plays a week, and closes its report. On the result, it does nothing.
-const play = "\ry\r"
-
 // All that's printed once the terminal has left the game's screen.
 fn printed() -> Text {
   output = Stdout.out.utf8_lossy()
@@ -83,7 +81,7 @@ fn printed() -> Text {
 test "q prints the score of each go that was played to its end, and of no other" {
   run_as_written()
   Env.arguments = ["7"]
-  Stdin.after(1s, "\r" + play.repeat(3) + "\x1b")
+  Stdin.after(1s, "\r" + play.repeat(3) + escape)
   Stdin.after(2s, "\rr4f" + play.repeat(8) + "r{play}qy")
   expect main() == 0
   expect printed()
@@ -137,7 +135,7 @@ test "whatever goes are played, quitting prints the finished ones, once each and
     groups.push("{Int(go.ground) + 1}f" + play.repeat(8))
     match go.next {
       :again_from_result => groups.push("r")
-      :again_from_table => groups.append(["\x1b", "r"])
+      :again_from_table => groups.append([escape, "r"])
       :new_season(next) => {
         Random.below.answer_next(next - 1)
         season = Season.new(next, has_gales)
