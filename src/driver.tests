@@ -42,7 +42,7 @@ pub fn Game.of(take state: App) -> Game { Game { state, session: ui.Session.new(
 pub fn Game.screen(edit self) -> Screen {
   edit state = @state
   frame = @session.render((edit provider) => with ui.View = edit provider { view.show(edit state) })
-  Screen { frame }
+  Screen { frame, has_quit: @session.has_quit() }
 }
 
 // Types the keys, and returns the screen after the last.
@@ -51,16 +51,24 @@ pub fn Game.press(edit self, keys: Str) -> Screen {
   @screen()
 }
 
+// Presses one of the keys that the last screen was listening for. Any `choice` picks one.
+pub fn Game.press_active_key(edit self, choice: u8) -> Screen {
+  events = @session.active_events()
+  @session.send_event(events[choice % events.size])
+  @screen()
+}
+
 pub fn Game.resize(edit self, columns: Int, rows: Int) -> Screen {
   @session.resize((columns, rows))
   @screen()
 }
 
-pub fn Game.has_quit(self) -> Bool { @session.has_quit() }
-
-pub type Screen { frame: Frame }
+// What the terminal shows, and whether the program has ended.
+pub type Screen { frame: Frame, pub readonly has_quit: Bool }
 
 pub fn Screen.text(self) -> Text { @frame.text() }
+
+pub fn Screen.contains(self, words: Str) -> Bool { @text().contains(words) }
 
 // Each row's text, with its colors. The first row is 0.
 pub fn Screen.runs(self) -> List<List<Run>> { @frame.runs() }
@@ -69,3 +77,22 @@ pub fn Screen.rows(self) -> List<Text> { @text().lines().map(line => copy line) 
 
 // The row above the planner's keys, which has the target or a message.
 pub fn Screen.advice(self) -> Text { @rows()[@frame.rows - 2] }
+
+// Returns the first row that starts with `start`, with single spaces between words.
+pub fn Screen.line(self, start: Str) -> Text {
+  lines = @rows().map(row => row.words().list().join(" "))
+  lines.first_where(line => line.starts_with(start)) else "no line starts with {start}"
+}
+
+// Returns the boat's name and its eight cells in the table, without a closure's marks.
+pub fn Screen.orders(self, boat: Str) -> Text {
+  row = @rows().first_where(each => each.starts_with(boat)) else ""
+  var cells = ""
+  for char in row.char_list()[..57] {
+    if char is not '!' | '?' { cells.push_char(char) } else { cells.push(' ') }
+  }
+
+  cells.words().list().join(" ")
+}
+
+pub fn Screen.selected_cell(self) -> Text { copy ui.highlighted_text(@frame).trim() }

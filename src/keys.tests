@@ -1,7 +1,7 @@
 // Presses keys in the real interface and in a plain model of it, and compares the two after each.
 import random
 import ./app { Page }
-import ./driver { Game, down, enter, escape, left, play, right, sail, seine_everywhere, up }
+import ./driver { Game, Screen, down, enter, escape, left, play, right, sail, seine_everywhere, up }
 import ./fishery { Boat, Ground, Net }
 import ./plans { Order, Plan }
 import ./seasons { Season, SeasonNumber }
@@ -122,9 +122,9 @@ fn Model.sail(edit self) {
   if @played < 8 { @week = @played }
 }
 
-fn is_listing_grounds(screen: Str) -> Bool { screen.contains("6 Nordkapp") }
+fn is_listing_grounds(screen: Screen) -> Bool { screen.contains("6 Nordkapp") }
 
-fn is_refusing(screen: Str) -> Bool {
+fn is_refusing(screen: Screen) -> Bool {
   [
     "That week has been played.",
     "You can play this season again",
@@ -132,7 +132,7 @@ fn is_refusing(screen: Str) -> Bool {
   ].any(message => screen.contains(message))
 }
 
-fn shows_target(screen: Str, season: Season) -> Bool {
+fn shows_target(screen: Screen, season: Season) -> Bool {
   target = season.needed_worth() else return false
   screen.contains(
     if target == 0 { "Every crew has its living." } else { "The fleet must average {target}." }
@@ -144,17 +144,17 @@ fn check_keys(number: SeasonNumber, keys: [Text], has_gales: Bool = false) {
   var model = Model { number, has_gales, plans: [Plan.habitual()] }
   _ = game.screen()
   for key in keys {
-    screen = game.press(key).text()
+    screen = game.press(key)
     state = game.state
     if model.refusal(key) is some(message) {
-      expect screen.lines()[22] == message
+      expect screen.advice() == message
     } else if key == "n" and model.page is :result {
       model = Model { number: state.season.number, has_gales, plans: [Plan.habitual()] }
     } else {
       model.press(key)
     }
 
-    expect game.has_quit() == model.has_ended
+    expect screen.has_quit == model.has_ended
     if model.has_ended { return }
 
     expect state.season == model.season()

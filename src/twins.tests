@@ -16,7 +16,7 @@ fn sight_after(keys: Str, edit game: Game) -> Sight {
   Sight {
     heading: heading.words().list().join(" "),
     rows: copy screen.runs()[1..],
-    has_quit: game.has_quit(),
+    has_quit: screen.has_quit,
   }
 }
 
