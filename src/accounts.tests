@@ -1,12 +1,6 @@
-import random
 import ./fishery { Net, week_count }
 import ./plans { Order }
-import ./seas
-
-fn sea_of(seed: Int) -> Sea {
-  var rng = random.new(seed)
-  Sea.draw(edit rng, (_, species) => seas.Estimate { bounds: seas.stock_bounds(species) })
-}
+import ./seas { sea_of }
 
 fn with_left(species: Species, left: Int) -> Books {
   var books = Books.new()

@@ -1,9 +1,9 @@
 // Checks that the game is worth playing: careless plans lose, and a careful planner usually wins.
 // The planner here uses only what a player can see.
 import ./fishery { Boat, Ground, Net, Species, week_count }
-import ./plans { Order, Plan }
+import ./plans { Order, Plan, all_at_home_with }
 import ./result_page
-import ./seasons { Season }
+import ./seasons { Season, season_after }
 import ./trips { Trip }
 
 const season_count = 40
@@ -102,18 +102,7 @@ fn count_wins(play: fn(Int) -> Season) -> Int {
 
 test "keeping every boat at home with one net hardly ever wins" {
   net = each(Net.all)
-  wins = count_wins(number => {
-    var season = Season.new(number), plan = Plan.habitual()
-    for week in 0..week_count {
-      for boat in Boat.all { plan.set(week, boat, Order { ground: boat.home, net }) }
-    }
-
-    season.revise(plan)
-    season.play_to_end()
-    season
-  })
-
-  expect wins <= 2
+  expect count_wins(number => season_after(number, all_at_home_with(net), weeks: 8)) <= 2
 }
 
 test "a careful planner wins most seasons, and more than one who never looks at the hauls" {

@@ -1,12 +1,7 @@
-import random
 import ./fishery { Boat, Net }
+import ./seas { sea_of }
 
 const trawl_at_egga = Trip { week: 0, boat: :krykkja, ground: :egga, net: :trawl, neighbors: 0 }
-
-fn sea_of(seed: Int) -> Sea {
-  var rng = random.new(seed)
-  Sea.draw(edit rng, (_, species) => Estimate { bounds: stock_bounds(species) })
-}
 
 fn fished(trip: Trip, sea: Sea, days: Int = 1) -> Haul {
   var haul = Haul.new(trip)

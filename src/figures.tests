@@ -11,25 +11,14 @@ import ./fishery { Boat, Ground, Net, Species, Week }
 import ./gales { Gale }
 import ./hauls { Haul }
 import ./look { amount, money, money_range, span, weight, weight_range }
-import ./plans { Order, Plan }
-import ./seasons { Season, SeasonNumber }
+import ./plans { Order, Plan, all_at_home_with, staying_on }
+import ./seasons { Season, SeasonNumber, season_after }
 import ./trips { Trip }
 
 type WeeksPlayed = Int where 0 <= it <= 8
 
 // Each boat's ground for the whole season. In season 1, seines there use up the haddock in week 7.
 const haddock_grounds: List<Ground> = [:fugloy, :malangen, :fugloy, :egga, :nordkapp]
-
-fn staying_on(grounds: [Ground], net: Net) -> Plan {
-  var plan = Plan.habitual()
-  for week in 0..8 {
-    for boat in Boat.all {
-      plan.set(week, boat, Order { ground: grounds[Int(boat)], net })
-    }
-  }
-
-  plan
-}
 
 // A boat is in port one week in seven.
 fn random_plan(seed: Int) -> Plan {
@@ -54,18 +43,6 @@ fn sample_plans() -> List<Plan> {
     random_plan(1),
     random_plan(2),
   ]
-}
-
-fn season_after(
-  number: SeasonNumber,
-  plan: Plan,
-  weeks_played: Int,
-  has_gales: Bool = false,
-) -> Season {
-  var season = Season.new(number, has_gales)
-  season.revise(plan)
-  for _ in 0..weeks_played { _ = season.play_week() }
-  season
 }
 
 // Returns the lines that aren't blank. A taller terminal only adds blank ones.
@@ -387,7 +364,7 @@ test "the planner's figures are right in every week of some sample seasons" {
 
 // In this season, the crews reach their livings one by one.
 test "the planner's figures are right in every week of a rich season" {
-  plan = staying_on(Boat.all.map(boat => boat.home), :seine)
+  plan = all_at_home_with(:seine)
   boat = each(Boat.all)
   for played in 0..8 {
     check_planner(season_after(2152, plan, played), played, boat)
@@ -530,18 +507,18 @@ fn check_result(season: Season) {
 }
 
 test "the result's figures are right for the sample seasons, and for one that's won" {
-  for plan in sample_plans() { check_result(season_after(1, plan, 8)) }
+  for plan in sample_plans() { check_result(season_after(1, plan, weeks: 8)) }
   won = played_carefully(1)
   expect won.is_won()
   check_result(won)
 }
 
 test "the result's figures are right for any plan" (number: SeasonNumber, plan: Plan) {
-  check_result(season_after(number, plan, 8, has_gales: each(false, true)))
+  check_result(season_after(number, plan, weeks: 8, has_gales: each(false, true)))
 }
 
 test "the sample seasons have the cases that they're there for" {
-  seasons = sample_plans().map(plan => season_after(1, plan, 8))
+  seasons = sample_plans().map(plan => season_after(1, plan, weeks: 8))
   hauls = seasons.flat_map(season => hauls_of(season))
   expect hauls.any(haul => haul.days == 0) and hauls.any(haul => 0 < haul.days < 6)
   expect hauls.any(haul => haul.earnings() < 0) and hauls.any(haul => haul.trip.neighbors == 4)

@@ -1,5 +1,5 @@
 import ./fishery { Species }
-import ./seas { Estimate, Sea, stock_bounds }
+import ./seas { sea_of }
 
 fn weather_of(seed: Int) -> Weather {
   var rng = weather_rng(seed)
@@ -63,8 +63,7 @@ test "a gale tells nothing about another week's" {
 test "a gale tells nothing about the stocks" {
   var counts = Map<(Ground, Bool, Gale), Int>()
   for seed in 1..=24 * 2 * 200 {
-    var rng = random.new(seed)
-    sea = Sea.draw(edit rng, (_, species) => Estimate { bounds: stock_bounds(species) })
+    sea = sea_of(seed)
     for ground in Ground.all {
       counts.increment((ground, sea.stock(ground, Species.cod) > 100, weather_of(seed).gale(0)))
     }

@@ -4,7 +4,7 @@ import ./app { Page }
 import ./driver { Game, Screen, down, enter, escape, left, play, right, sail, seine_everywhere, up }
 import ./fishery { Boat, Ground, Net }
 import ./plans { Order, Plan }
-import ./seasons { Season, SeasonNumber }
+import ./seasons { Season, SeasonNumber, season_after }
 
 pub fn keys_in(text: Str) -> List<Text> { text.char_list().map(char => "{char}") }
 
@@ -35,12 +35,7 @@ data Model {
 fn Model.plan(self) -> Plan { @plans[@plans.size - 1] }
 
 // What has happened depends on the sea and the plan alone, and not on how the player got there.
-fn Model.season(self) -> Season {
-  var season = Season.new(@number, @has_gales)
-  season.revise(@plan())
-  for _ in 0..@played { _ = season.play_week() }
-  season
-}
+fn Model.season(self) -> Season { season_after(@number, @plan(), @played, @has_gales) }
 
 // Returns the message for a key that's refused, and so changes nothing.
 fn Model.refusal(self, key: Str) -> Text? {

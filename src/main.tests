@@ -5,6 +5,7 @@ import unix { FakeTerminal }
 import ./driver { escape, play }
 import ./fishery { Ground }
 import ./plans { Order }
+import ./seasons { played }
 
 with Env = FakeEnv.new(),
   Log = FakeLog.new(),
@@ -107,8 +108,8 @@ type Goes = List<Go> where it.size <= 3
 type KeyCount = Int where 0 <= it <= 24
 
 // Returns the line for a go, or nothing if it isn't over after this many weeks.
-fn line_for(take season: Season, weeks: Int) -> Text {
-  for _ in 0..weeks { _ = season.play_week() }
+fn line_for(start: Season, weeks: Int) -> Text {
+  season = played(start, start.plan, weeks)
   if weeks < 8 and Ground.all.any(ground => season.books.is_open(ground)) { return "" }
   name = "Season {season.number}" + if season.has_gales() { " with gales" } else { "" }
   "{name}: the poorest boat earned {season.books.score().with_commas()} kr.\n"

@@ -1,17 +1,9 @@
 import ./fishery { Ground, Net }
 import ./gales { all_gales }
 import ./help_page
-import ./plans { Order }
-import ./seasons { Season, SeasonNumber, season_in_third_gale, season_with }
-
-fn all_at_home_with(net: Net) -> Plan {
-  var plan = Plan.habitual()
-  for week in 0..week_count {
-    for boat in Boat.all { plan.set(week, boat, Order { ground: boat.home, net }) }
-  }
-
-  plan
-}
+import ./plans { Order, all_at_home_with, staying_on, steady_plan }
+import ./seas { sea_of }
+import ./seasons { Season, SeasonNumber, played, season_after, season_in_third_gale, season_with }
 
 fn width(range: Range) -> Int { range.high - range.low }
 
@@ -40,21 +32,14 @@ test "a boat that stays in port is projected to earn nothing, and risks no closu
 }
 
 test "what the hauls teach narrows the projection of the weeks ahead" {
-  var season = Season.new(each(1..=10))
   plan = all_at_home_with(:seine)
-  season.revise(plan)
-  _ = season.play_week()
+  season = season_after(each(1..=10), plan, weeks: 1)
   unlearned = project(plan, 1, season.books, Chart.new()).range_of(books => books.caught(:redfish))
   expect width(season.outlook().range_of(books => books.caught(:redfish))) < width(unlearned)
 }
 
 test "a haul can widen the season's range, and the help doesn't promise otherwise" {
-  var season = Season.new(57)
-  season.revise(Plan {
-    weeks: [[Order { ground: :vestfjord, net: :gillnet }; boat_count]; week_count],
-  })
-
-  _ = season.play_week()
+  var season = season_after(57, staying_on([:vestfjord; 5], :gillnet), weeks: 1)
   before = season.outlook().range_of(books => books.score())
   _ = season.play_week()
   expect width(season.outlook().range_of(books => books.score())) > width(before)
@@ -64,9 +49,7 @@ test "a haul can widen the season's range, and the help doesn't promise otherwis
 }
 
 test "when the season is over, the projection is the result" (seed: SeasonNumber, plan: Plan) {
-  var season = Season.new(seed)
-  season.revise(plan)
-  season.play_to_end()
+  season = season_after(seed, plan, weeks: 8)
   score = season.books.score()
   expect season.outlook().range_of(books => books.score())
     == Range { low: score, middle: score, high: score }
@@ -77,9 +60,7 @@ test "about nine seasons in ten end inside the projected range" {
   net = each(Net.seine, Net.gillnet)
   var hits = 0
   for seed in 1..=200 {
-    var season = Season.new(seed)
-    season.revise(all_at_home_with(net))
-    for _ in 0..weeks_played { _ = season.play_week() }
+    var season = season_after(seed, all_at_home_with(net), weeks_played)
     range = season.outlook().range_of(books => books.score())
     season.play_to_end()
     if range.low <= season.books.score() <= range.high { hits += 1 }
@@ -92,9 +73,7 @@ test "each boat's earnings and each species' catch end in their ranges about as 
   weeks_played = each(0, 4)
   var boat_hits = [0; boat_count], species_hits = [0; species_count]
   for seed in 1..=200 {
-    var season = Season.new(seed)
-    season.revise(all_at_home_with(:seine))
-    for _ in 0..weeks_played { _ = season.play_week() }
+    var season = season_after(seed, all_at_home_with(:seine), weeks_played)
     outlook = season.outlook()
     season.play_to_end()
     for boat in Boat.all {
@@ -113,18 +92,10 @@ test "each boat's earnings and each species' catch end in their ranges about as 
 }
 
 test "a fleet that's spread over five grounds can trust its ranges after two weeks" {
-  grounds: List<Ground> = [:rost, :nordkapp, :malangen, :vestfjord, :egga]
-  var plan = Plan.habitual(), hits = 0
-  for week in 0..week_count {
-    for boat in Boat.all {
-      plan.set(week, boat, Order { ground: grounds[Int(boat)], net: :seine })
-    }
-  }
-
+  plan = staying_on([:rost, :nordkapp, :malangen, :vestfjord, :egga], :seine)
+  var hits = 0
   for seed in 1..=200 {
-    var season = Season.new(seed)
-    season.revise(plan)
-    for _ in 0..2 { _ = season.play_week() }
+    var season = season_after(seed, plan, weeks: 2)
     range = season.outlook().range_of(books => books.earned(:havorn))
     season.play_to_end()
     if range.low <= season.books.earned(:havorn) <= range.high { hits += 1 }
@@ -136,34 +107,24 @@ test "a fleet that's spread over five grounds can trust its ranges after two wee
 test "the first week's range for the redfish can be trusted" {
   grounds: List<Ground> = [:nordkapp, :vestfjord, :vestfjord, :nordkapp, :fugloy]
   nets: List<Net> = [:gillnet, :gillnet, :seine, :seine, :gillnet]
-  var plan = Plan.habitual(), hits = 0
-  for week in 0..week_count {
-    for at, boat in Boat.all {
-      plan.set(week, boat, Order { ground: grounds[at], net: nets[at] })
-    }
-  }
-
+  plan = steady_plan(boat => Order { ground: grounds[Int(boat)], net: nets[Int(boat)] })
   range = project(plan, 0, Books.new(), Chart.new()).range_of(books => books.caught(:redfish))
+  var hits = 0
   for seed in 1..=3000 {
-    var season = Season.new(seed)
-    season.revise(plan)
-    season.play_to_end()
-    if range.low <= season.books.caught(:redfish) <= range.high { hits += 1 }
+    if range.low <= season_after(seed, plan, weeks: 8).books.caught(:redfish) <= range.high {
+      hits += 1
+    }
   }
 
   expect 2400 <= hits <= 2940
 }
 
-// Each boat keeps to one ground and one net. There are no trawls, which would end the season early.
-fn steady_plan(edit rng: random.Rng) -> Plan {
-  var plan = Plan.habitual()
-  for boat in Boat.all {
+// There are no trawls, which would end the season early.
+fn random_steady_plan(edit rng: random.Rng) -> Plan {
+  steady_plan(_ => {
     net: Net = if rng.below(4) == 0 { :gillnet } else { :seine }
-    order = Order { ground: Ground.all[rng.below(6)], net }
-    for week in 0..week_count { plan.set(week, boat, order) }
-  }
-
-  plan
+    Order { ground: Ground.all[rng.below(6)], net }
+  })
 }
 
 // Every figure that the planner projects: the score, each boat's earnings and each species' catch.
@@ -184,9 +145,7 @@ test "projections lean neither way, whatever the plan and however much has been 
     each([1, 2, 3, 5, 7].map(weeks => (weeks, false)) + [(0, true), (3, true)])
   var rng = random.new(-weeks_played), tallies = [Tally {}; 10]
   for seed in 1..=800 {
-    var season = Season.new(seed, has_gales)
-    season.revise(steady_plan(edit rng))
-    for _ in 0..weeks_played { _ = season.play_week() }
+    var season = season_after(seed, random_steady_plan(edit rng), weeks_played, has_gales)
     imagined = season.outlook().futures.map(future => figures_of(future.books))
     season.play_to_end()
     for at, real in figures_of(season.books) {
@@ -208,14 +167,10 @@ test "projections lean neither way, whatever the plan and however much has been 
 // and each plan has to be judged by itself.
 test "before any haul, each range of each plan holds about nine real seasons in ten" {
   set_time_limit(120s)
-  seas = List.filled_by(2000, at => {
-    var rng = random.new(at + 1)
-    Sea.draw(edit rng, (ground, species) => Chart.new().estimate(ground, species))
-  })
-
+  seas = List.filled_by(2000, at => sea_of(at + 1))
   var rng = random.new(-1)
   for _ in 0..60 {
-    plan = steady_plan(edit rng)
+    plan = random_steady_plan(edit rng)
     outlook = project(plan, 0, Books.new(), Chart.new())
     real = seas.map(sea => figures_of(play_out(plan, 0, Books.new(), sea, none).books))
     for at in 0..10 {
@@ -230,13 +185,10 @@ test "before any haul, each range holds about nine real seasons with gales in te
   set_time_limit(120s)
   var rng = random.new(-2)
   for gale in all_gales() {
-    plan = steady_plan(edit rng)
+    plan = random_steady_plan(edit rng)
     outlook = project(plan, 0, Books.new(), Chart.new(), gale)
     real = List.filled_by(1000, at => {
-      var season = season_with([gale], number: at + 1)
-      season.revise(plan)
-      season.play_to_end()
-      figures_of(season.books)
+      figures_of(played(season_with([gale], number: at + 1), plan, weeks: 8).books)
     })
 
     for at in 0..10 {
@@ -278,9 +230,7 @@ test "a projection agrees with a plain replay of the weeks ahead" (
   weeks_played: Week,
   has_gales: Bool,
 ) {
-  var season = Season.new(seed, has_gales)
-  season.revise(plan)
-  for _ in 0..weeks_played { _ = season.play_week() }
+  season = season_after(seed, plan, weeks_played, has_gales)
   outlook = season.outlook()
 
   var rng = random.new(0), seas = List<Sea>(), all_books = List.filled(500, season.books)

@@ -5,15 +5,13 @@
 // point of your change, mend the code and not the record.
 import ./fishery { Boat, Ground, Net, Species }
 import ./plans { Order, Plan }
-import ./seasons { Season, SeasonNumber }
+import ./seasons { SeasonNumber, season_after }
 
 // What each boat earned, and what was left of each allowance.
 data Outcome { earned: List<Int>, left: List<Int> }
 
 fn outcome_of(number: SeasonNumber, plan: Plan, has_gales: Bool = false) -> Outcome {
-  var season = Season.new(number, has_gales)
-  season.revise(plan)
-  season.play_to_end()
+  season = season_after(number, plan, weeks: 8, has_gales)
   Outcome {
     earned: Boat.all.map(boat => season.books.earned(boat)),
     left: Species.all.map(species => season.books.left(species)),

@@ -1,6 +1,7 @@
 import ./hauls { Haul }
 
-fn sea_of(seed: Int) -> Sea {
+// The sea of the season that has this number. Any other seed gives one too.
+pub fn sea_of(seed: Int) -> Sea {
   var rng = random.new(seed)
   Sea.draw(edit rng, (_, species) => Estimate { bounds: stock_bounds(species) })
 }

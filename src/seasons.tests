@@ -1,11 +1,21 @@
 import ./gales { fit_weather }
-import ./plans { Order }
+import ./plans { Order, all_in_port }
 import ./seas { fit_sea }
 
-fn played_out(seed: SeasonNumber, plan: Plan) -> Season {
-  var season = Season.new(seed)
+// Starts a season, puts in the plan, and plays that many weeks of it.
+pub fn season_after(
+  number: SeasonNumber,
+  plan: Plan,
+  weeks: Int,
+  has_gales: Bool = false,
+) -> Season {
+  played(Season.new(number, has_gales), plan, weeks)
+}
+
+// The same for a season that's already set up, such as one with chosen gales.
+pub fn played(take season: Season, plan: Plan, weeks: Int) -> Season {
   season.revise(plan)
-  season.play_to_end()
+  for _ in 0..weeks { _ = season.play_week() }
   season
 }
 
@@ -24,18 +34,22 @@ pub fn twin_season(season: Season, number: SeasonNumber, reports: [Report]) -> S
   Season { ..season, number, sea: fit_sea(other.sea, hauls), weather }
 }
 
-// A season whose first gales are these. The ticket's cases have season 7's stocks and luck.
+// A season whose first gales are these. Its stocks, its luck and its later gales are its number's.
 pub fn season_with(gales: [Gale], number: SeasonNumber = 7) -> Season {
   season = Season.new(number, has_gales: true)
   Season { ..season, weather: season.weather.map(weather => fit_weather(weather, gales)) }
 }
 
-// The redfish runs out in week 3, whose gale lasts for these days.
+// Season 7, with a first gale that holds Terna, Lunde and Skarven for part of the week.
+pub fn five_day_gale() -> Season { season_with([Gale { center: :vestfjord, days: 5 }]) }
+
+// Season 7, with a first gale that holds Terna and Lunde all week.
+pub fn six_day_gale() -> Season { season_with([Gale { center: :rost, days: 6 }]) }
+
+// Season 7 after two weeks. The redfish runs out in week 3, whose gale lasts for these days.
 pub fn season_in_third_gale(days: Int) -> Season {
   north = Gale { center: :nordkapp, days: 3 }
-  var season = season_with([north, north, Gale { center: :rost, days }])
-  for _ in 0..2 { _ = season.play_week() }
-  season
+  played(season_with([north, north, Gale { center: :rost, days }]), Plan.habitual(), weeks: 2)
 }
 
 fn days_in(report: Report) -> List<Int> { report.hauls.map(haul => haul.days) }
@@ -43,13 +57,12 @@ fn days_in(report: Report) -> List<Int> { report.hauls.map(haul => haul.days) }
 fn earnings_of(season: Season) -> List<Int> { Boat.all.map(boat => season.books.earned(boat)) }
 
 test "a season has eight weeks" {
-  season = played_out(1, Plan.habitual())
+  season = season_after(1, Plan.habitual(), weeks: 8)
   expect season.next_week() is none and season.reports.size == 8
 }
 
 test "the weeks ahead can be changed, but not one that has been played" {
-  var season = Season.new(1), plan = Plan.habitual()
-  _ = season.play_week()
+  var plan = Plan.habitual(), season = season_after(1, plan, weeks: 1)
   plan.set(1, :terna, Order { ground: none, net: :seine })
   season.revise(plan)
   expect season.plan == plan
@@ -59,13 +72,13 @@ test "the weeks ahead can be changed, but not one that has been played" {
 }
 
 test "fishing from habit uses up the redfish, and keeps the whole fleet in port" {
-  season = played_out(each(1..=20), Plan.habitual())
+  season = season_after(each(1..=20), Plan.habitual(), weeks: 8)
   expect season.books.is_used_up(:redfish) and not season.is_won()
   expect season.reports[7].hauls.all(haul => haul.days == 0)
 }
 
 test "every haul is in the range that the chart gave for it" (seed: SeasonNumber, plan: Plan) {
-  for report in played_out(seed, plan).reports {
+  for report in season_after(seed, plan, weeks: 8).reports {
     for haul in report.hauls {
       for species in Species.all {
         (least, most) = report.chart_before.daily_range(haul.trip, species)
@@ -76,8 +89,7 @@ test "every haul is in the range that the chart gave for it" (seed: SeasonNumber
 }
 
 test "a week narrows the estimates for the grounds that were fished" {
-  var season = Season.new(1)
-  _ = season.play_week()
+  season = season_after(1, Plan.habitual(), weeks: 1)
   for boat in Boat.all {
     expect season.chart.stock(boat.home, :redfish) != stock_bounds(:redfish)
   }
@@ -86,10 +98,9 @@ test "a week narrows the estimates for the grounds that were fished" {
 }
 
 test "a boat that's shut out teaches the fleet nothing about its ground" {
-  var season = Season.new(each(1..=10)), plan = Plan.habitual()
+  var plan = Plan.habitual()
   plan.set(7, :terna, Order { ground: :malangen, net: :trawl })
-  season.revise(plan)
-  season.play_to_end()
+  season = season_after(each(1..=10), plan, weeks: 8)
   expect season.reports[7].haul_of(:terna)?.days == 0 and not season.has_fished(:malangen)
   for species in Species.all {
     expect season.chart.stock(:malangen, species) == stock_bounds(species)
@@ -97,18 +108,16 @@ test "a boat that's shut out teaches the fleet nothing about its ground" {
 }
 
 test "a crew that has lost money lacks more than a living" {
-  var season = Season.new(6), plan = Plan.habitual()
+  var plan = Plan.habitual()
   plan.weeks[0] = [Order { ground: none, net: :trawl }; 5]
   plan.set(0, :terna, Order { ground: :nordkapp, net: :gillnet })
-  season.revise(plan)
-  _ = season.play_week()
+  season = season_after(6, plan, weeks: 1)
   expect season.books.earned(:terna) == -9984 and season.books.left(:redfish) == 6898
   expect season.needed_worth() == 546  // Without the loss, it would be 544.
 }
 
 test "a gale holds the boats on three grounds, and a big boat for half as long" {
-  var season = season_with([Gale { center: :vestfjord, days: 5 }])
-  _ = season.play_week()
+  season = played(five_day_gale(), Plan.habitual(), weeks: 1)
   expect days_in(season.reports[0]) == [1, 1, 6, 4, 6]
   expect earnings_of(season) == [10_462, 29_422, 92_340, 290_312, 247_152]
   expect season.books.left(:redfish) == 4922 and season.needed_worth() == 626
@@ -116,11 +125,10 @@ test "a gale holds the boats on three grounds, and a big boat for half as long" 
 
 test "a boat that's held all week earns and learns nothing, and still crowds its ground" {
   (ground, earned) = each((some(Ground.rost), 105_582), (none, 127_338))
-  var season = season_with([Gale { center: :rost, days: 6 }]), plan = Plan.habitual()
+  var plan = Plan.habitual()
   plan.set(0, :skarven, Order { ground: :rost, net: :trawl })
   plan.set(0, :lunde, Order { ground, net: :gillnet })
-  season.revise(plan)
-  _ = season.play_week()
+  season = played(six_day_gale(), plan, weeks: 1)
   expect season.books.earned(:terna) == 0 and season.books.earned(:lunde) == 0
   expect season.reports[0].haul_of(:skarven)?.days == 3 and season.books.earned(:skarven) == earned
   expect season.chart.stock(:rost, :redfish) != stock_bounds(:redfish)
@@ -157,9 +165,8 @@ test "each week's gale is the one announced, whether the fleet fishes or stays i
   number: SeasonNumber,
   plan: Plan,
 ) {
-  var fishing = Season.new(number, has_gales: true), idle = Season.new(number, has_gales: true)
-  fishing.revise(plan)
-  idle.revise(Plan { weeks: [[Order { ground: none, net: :seine }; 5]; 8] })
+  var fishing = season_after(number, plan, weeks: 0, has_gales: true)
+  var idle = season_after(number, all_in_port(), weeks: 0, has_gales: true)
   while not fishing.is_over() and not fishing.books.is_every_ground_closed() {
     announced = fishing.gale()
     expect announced is not none and idle.gale() == announced
@@ -174,11 +181,8 @@ test "another go is a new season of that number, with just the plan carried over
   has_gales: Bool,
   plan: Plan,
 ) {
-  var season = Season.new(number, has_gales)
-  season.revise(plan)
-  start = season
-  season.play_to_end()
-  expect season.again() == start
+  expect season_after(number, plan, weeks: 8, has_gales).again()
+    == season_after(number, plan, weeks: 0, has_gales)
 }
 
 test "another go ends as the first did, even if that was planned a week at a time" (

@@ -2,7 +2,7 @@ import ./app { without_scores }
 import ./driver { Game, Screen, down, escape, left, play, right, sail, seine_everywhere, up }
 import ./gales { Gale }
 import ./plans { Plan }
-import ./seasons { season_in_third_gale, season_with }
+import ./seasons { five_day_gale, season_in_third_gale, six_day_gale, season_with }
 
 // In season 1, this uses up the haddock in week 7, with redfish to spare.
 const chase_haddock = "5sfj4sfj5sfj3sfj6sfkkkk"
@@ -343,10 +343,6 @@ test "while the terminal is too small to show the question, y doesn't sail, and 
   _ = game.resize(79, 24)
   expect game.press("q").has_quit
 }
-
-fn five_day_gale() -> Season { season_with([Gale { center: :vestfjord, days: 5 }]) }
-
-fn six_day_gale() -> Season { season_with([Gale { center: :rost, days: 6 }]) }
 
 // Returns each boat's Days in a report, with ! if it's red.
 fn days_in(report: Screen) -> List<Text> {
