@@ -2,6 +2,7 @@
 import extra/term_ui as ui
 import extra/tui { Frame, Run }
 import ./app { App, app_showing }
+import ./fishery { Week }
 import ./seasons { Season, SeasonNumber }
 import ./view
 
@@ -23,6 +24,9 @@ pub const play = "\ry\r"
 // This gives every boat a seine on its home ground, and selects Terna again. In season 1, that
 // leaves the redfish for the last weeks.
 pub const seine_everywhere = "sfjsfjsfjsfjsfkkkk"
+
+// In season 1, this uses up the haddock in week 7, with redfish to spare.
+pub const chase_haddock = "5sfj4sfj5sfj3sfj6sfkkkk"
 
 // A running game, which starts on a terminal of 80 by 24.
 pub type Game { pub readonly state: App, session: ui.Session }
@@ -93,6 +97,11 @@ pub fn Screen.orders(self, boat: Str) -> Text {
   }
 
   cells.words().list().join(" ")
+}
+
+// Returns the marks of one week's cells, with a space for a cell that has none.
+pub fn Screen.marks(self, week: Week) -> Text {
+  @rows()[3..8].map(row => "{row.char_list()[14 + 6 * week]}").join("")
 }
 
 pub fn Screen.selected_cell(self) -> Text { copy ui.highlighted_text(@frame).trim() }

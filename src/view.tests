@@ -1,17 +1,9 @@
 import ./app { without_scores }
-import ./driver { Game, Screen, down, escape, left, play, right, sail, seine_everywhere, up }
-import ./gales { Gale }
+import ./driver {
+  Game, Screen, chase_haddock, down, escape, left, play, right, sail, seine_everywhere, up,
+}
 import ./plans { Plan }
 import ./seasons { five_day_gale, season_in_third_gale, six_day_gale, season_with }
-
-// In season 1, this uses up the haddock in week 7, with redfish to spare.
-const chase_haddock = "5sfj4sfj5sfj3sfj6sfkkkk"
-
-test "the plan starts with every boat on its home ground" {
-  table = Game.new(1).screen()
-  expect table.orders("Terna").starts_with("Terna" + " Ves g".repeat(8))
-  expect table.orders("Havørn").starts_with("Havørn" + " Nor t".repeat(8))
-}
 
 test "a digit chooses the ground and a letter the net, for the selected cell alone" {
   table = Game.new(1).press("{down}{right}4s")
@@ -40,18 +32,6 @@ test "a screen of any size is drawn, or asks for more room" (width: u8, height: 
   text = Game.new(1).resize(width, height).text()
   expect text.contains("Havørn") == (width >= 80 and height >= 24)
   if 30 <= width < 80 and height > 0 { expect text.contains("Enlarge to 80 by 24") }
-}
-
-test "cells that a closure may cut short are marked, and the redfish is seen to run out" {
-  expect Game.new(1).press(play).line("Terna").starts_with("Terna Ves g Ves g?Ves g!Ves g!")
-  expect Game.new(1).screen().line("Redfish").ends_with("gone gone kg left after the week")
-}
-
-test "the projection follows the plan" {
-  table = Game.new(1).press("pf")
-  expect table.line("Terna") == "Terna" + " port".repeat(8) + " 0k 0k 0%"
-  expect table.line("The poorest")
-    == "The poorest boat is heading for 0k. Odds that all make 750k: 0%"
 }
 
 test "Enter and y play a week, and move on to the next" {
@@ -104,120 +84,8 @@ test "f on a played week is refused, and so is the order that it already has, bu
   expect game.press("u").orders("Terna") == "Terna" + " Ves g".repeat(8)
 }
 
-test "the allowances fill as the weeks are played, until the redfish is gone" {
-  expect Game.new(1).screen().line("Cod").contains("0 of 170 t")
-  expect Game.new(1).press(play).contains("4026 of 7000 kg")
-  last_row = Game.new(1).press(play.repeat(2) + escape).rows()[13]
-  expect last_row.starts_with("Redfish  " + "█".repeat(28)) and last_row.ends_with("gone")
-}
-
-test "the grounds are compared for the selected boat, week and net" {
-  expect Game.new(1).press("jlt").line("Lunde in").starts_with("Lunde in week 2, with a trawl")
-  table = Game.new(1).screen()
-  expect table.line(">2") == ">2 Vestfjorden 70%↑ 2.2…7.9 0.1…0.5 - 18…438 30…200k 598?"
-  expect table.line("1 Røst").starts_with("1 Røstbanken +1 106%↑")
-}
-
-test "a ground loses its question mark when it has been fished" {
-  table = Game.new(1).press(play)
-  expect not table.line(">2").ends_with("?")
-  expect table.line("4 Malangen").ends_with("?")
-}
-
-// Returns the Worth of each ground, with * if it's green.
-fn worths_in(table: Screen) -> List<Text> {
-  table.runs()[16..22].map(row => {
-    worth = row.last_where(run => run.text.to_int() is not none) else panic("the ground is closed")
-    worth.text + if worth.style.color == :green { "*" } else { "" }
-  })
-}
-
-test "the target for Worth rises after a wasteful week" {
-  expect Game.new(7).screen().advice().ends_with("The fleet must average 536.")
-
-  // The crews lack 2,735,736 kr, and 3,862 kg of redfish is left.
-  table = Game.new(7).press(play)
-  expect table.advice().ends_with("The fleet must average 709.")
-  expect worths_in(table)[Int(Ground.rost)] == "678"
-}
-
-test "one crew's surplus doesn't lower the target" {
-  // Skarven has 830,472 kr. The others lack 1,621,272 kr, and 886 kg is left.
-  expect Game.new(7).press("{play}{play}p").advice().ends_with("The fleet must average 1830.")
-}
-
-test "the target falls after thrifty weeks" {
-  // The crews lack 1,538,568 kr, and 4,126 kg is left.
-  table = Game.new(7).press(seine_everywhere + play.repeat(4))
-  expect table.advice().ends_with("The fleet must average 373.")
-  worths = worths_in(table)
-  expect worths[Int(Ground.malangen)] == "474*" and worths[Int(Ground.egga)] == "219"
-}
-
-test "a Worth that equals the target is green, and one that's a krone short isn't" {
-  met = Game.new(1632).press(play)
-  expect met.advice().ends_with("average 655.") and worths_in(met)[Int(Ground.malangen)] == "655*"
-
-  short = Game.new(157).press(play)
-  expect short.advice().ends_with("average 656.")
-    and worths_in(short)[Int(Ground.malangen)] == "655"
-}
-
-test "a trip that loses money has a Worth below 0, which is rounded down" {
-  // At the middle of the estimates, this loses 4 kr a day, for 17 kg of redfish.
-  table = Game.new(974).press("2j2jj2sj2k")
-  expect table.line("Skarven in").starts_with("Skarven in week 1, with a seine")
-  expect table.line(">2 Vestfjorden").ends_with(" -1?")
-
-  late = Game.new(7).press("jjjjllllllls")
-  expect late.line("1 Røstbanken").ends_with(" -150?")
-  expect late.line("3 Egga").ends_with(" -7?")
-  expect late.line(">6 Nordkapp").ends_with(" 1305?")
-}
-
-test "once every crew has its living, the target is 0" {
-  keys = seine_everywhere + play.repeat(7)
-  worths = worths_in(Game.new(2152).press(keys))
-  expect worths.all(worth => worth.ends_with("*")) and worths[Int(Ground.malangen)] == "321*"
-  expect Game.new(2152).press("{keys}p").advice()
-    == "Worth is kroner earned per kg of redfish. Every crew has its living."
-}
-
-test "the target is shown beside the warning about a closure" {
-  expect Game.new(7).press("ll").advice().ends_with(": 46%. The fleet must average 536.")
-
-  var game = Game.new(7)
-  expect game.press(play.repeat(2)).advice().contains(": 100%.")
-  for _ in Boat.all {
-    for keys in ["", "l", "l", "l", "l", "l"] {
-      expect game.press(keys).advice().ends_with("must average 1830.")
-    }
-
-    _ = game.press("jhhhhh")
-  }
-}
-
-test "the target for the last kilogram of redfish fits, with the warning and a gale" {
-  table = Game.new(5024, has_gales: true).press(play.repeat(3))
-  expect table.advice().ends_with(": 100%. The fleet must average 1265706.")
-  expect table.line("Terna in").starts_with("Terna in week 4, with a gillnet")
-  expect table.line("Terna in").ends_with("[4] Gale: Fugløybanken to Nordkapp, 6 days")
-}
-
-test "that every crew has its living is shown beside the warning too" {
-  table = Game.new(5).press("jjjsfjsfkkkk" + play.repeat(7))
-  expect table.line("Terna in").starts_with("Terna in week 8")
-  expect table.advice().ends_with(": 100%. Every crew has its living.")
-}
-
 test "the help says what a green Worth means" {
   expect Game.new(1).press("?").contains("A green Worth meets the target")
-}
-
-test "a closed ground says which species closed it" {
-  table = Game.new(1).press(chase_haddock + play.repeat(7))
-  expect table.line("4 Malangen") == "4 Malangen Closed: no haddock allowance is left"
-  expect not table.line("1 Røstbanken").contains("Closed")
 }
 
 test "the report sets each haul beside its forecast" {
@@ -378,37 +246,11 @@ test "a boat held all week was stormbound, and one that was let go too late was 
   expect report.line("Lunde") == "Lunde Røstbanken g was {word}, so the boat lay in port"
 }
 
-// Returns the marks of one week's cells, with a space for a cell that has none.
-fn marks_in(table: Screen, week: Week) -> Text {
-  table.rows()[3..8].map(line => "{line.char_list()[14 + 6 * week]}").join("")
-}
-
-test "the table names the gale whichever cell is selected, and marks the orders that it will hold" {
-  table = Game.in_season(five_day_gale()).press(each("", "l", "jjl", "jjjjlllllll"))
-  expect table.rows()[14].ends_with("─ [1] Gale: Røstbanken to Egga, 5 days")
-  expect marks_in(table, 0) == "~~ ~ " and table.text().count("~") == 3
-}
-
-test "the gale's name leaves the longest heading whole" {
-  expect Game.in_season(six_day_gale()).press("jjg").line("Krykkja in")
-    == "Krykkja in week 1, with a gillnet ── [1] Gale: Røstbanken to Vestfjorden, 6 days"
-}
-
-test "looking back shows that week's gale, and still names the announced one" {
-  var game = Game.in_season(season_in_third_gale(days: 5))
-  _ = game.resize(80, each(24, 28))
-  table = game.press("hp")
-  expect table.line("The haul of week 2").ends_with("─ Gale: Fugløybanken to Nordkapp, 3 days")
-  expect table.line("[3]") == "[3] Gale: Røstbanken to Vestfjorden, 5 days"
-  expect table.line("Havørn Nordkapp").ends_with(" 5")
-  expect table.contains("That week has been played")
-}
-
 test "the mark and the question follow the plan" {
   expect Game.in_season(five_day_gale()).press("\r").contains("will hold Terna, Lunde and Skarven.")
-  expect marks_in(Game.in_season(five_day_gale()).press("4"), 0) == " ~ ~ "
+  expect Game.in_season(five_day_gale()).press("4").marks(0) == " ~ ~ "
   expect Game.in_season(five_day_gale()).press("4ll\r").contains("will hold Lunde and Skarven.")
-  expect marks_in(Game.in_season(five_day_gale()).press("4u"), 0) == "~~ ~ "
+  expect Game.in_season(five_day_gale()).press("4u").marks(0) == "~~ ~ "
   expect Game.in_season(five_day_gale()).press("4jp\r").contains("will hold Skarven.")
   expect not Game.in_season(five_day_gale()).press("4jpjj5\r").contains("will hold")
 }
@@ -418,58 +260,6 @@ test "the question can name the whole fleet without covering the gale's name" {
   expect text.contains("The gale will hold Terna, Lunde, Krykkja, Skarven and Havørn.")
   expect text.contains("That can't be undone.") and text.contains("y sail")
   expect text.contains("[1] Gale: Røstbanken to Egga, 5 days")
-}
-
-test "a closure's mark comes before the gale's, and counts only the days that the gale leaves" {
-  late = Game.in_season(season_in_third_gale(days: 5)).screen()
-  expect marks_in(late, 2).starts_with("!!") and late.contains("Odds that a closure")
-  held = Game.in_season(season_in_third_gale(days: 6)).screen()
-  expect marks_in(held, 2).starts_with("~~") and not held.contains("Odds that a closure")
-}
-
-test "once every ground is closed, no gale is named for the weeks that pass" {
-  var game = Game.in_season(season_in_third_gale(days: 6))
-  expect game.press(play).contains("Your score is 178,488 kr")
-  expect marks_in(game.press(escape), 2) == "  !!!"
-  table = game.press("l")
-  expect not table.contains("Gale") and marks_in(table, 3) == "!!!!!"
-  expect table.line("Terna Vestfjorden").contains("was closed")
-}
-
-test "the grounds are forecast for the days that the gale leaves, in its week alone" {
-  table = Game.in_season(five_day_gale()).screen()
-  expect table.line("1 Røst") == "1 Røstbanken +1 106%↑ 1 0.4…1.4 - 0.3…1.1 5…105 8…48k 615?"
-  expect table.line("4 Mal") == "4 Malangen 130%* 6 2.3…8.3 0.6…2.4 2.2…7.9 24…570 52…324k 745?"
-  expect Game.in_season(five_day_gale()).press("l").runs()[15..22]
-    == Game.new(7).press("l").runs()[15..22]
-}
-
-test "a ground with no day left is stormbound, and stays untried" {
-  table = Game.in_season(six_day_gale()).screen()
-  expect table.line("1 Røst") == "1 Røstbanken +1 106%↑ 0 Stormbound all week"
-  expect table.line(">2") == ">2 Vestfjorden 70%↑ 0 Stormbound all week"
-  expect table.line("3 Egga").starts_with("3 Egga +1 118%↑ 6 ")
-
-  next = Game.in_season(six_day_gale()).press("jjj1{play}l")
-  expect next.line("2 Vest").ends_with("?") and not next.line("1 Røst").ends_with("?")
-}
-
-test "a closed ground is listed as closed in a gale too, and a boat that's sent there is held" {
-  // The first seven gales pass the fleet by, so it uses up the haddock as in calm weather.
-  gales = List.filled(7, Gale { center: :rost, days: 6 }) + [Gale { center: :nordkapp, days: 6 }]
-  keys = chase_haddock + play.repeat(7)
-  table = Game.in_season(season_with(gales, number: 1)).press(keys)
-  expect table.line(">5") == ">5 Fugløybanken Closed: no haddock allowance is left"
-  expect marks_in(table, 7) == "~!~!!"
-
-  report = Game.in_season(season_with(gales, number: 1)).press(keys + sail)
-  expect report.line("Terna").contains("was stormbound")
-  expect report.line("Havørn").contains("was closed")
-}
-
-test "the longest season's name fits beside the title" {
-  expect Game.new(Int.max_value(), has_gales: true).screen().line("THE FISH")
-    == "THE FISH YOU DIDN'T WANT Season 9223372036854775807 with gales"
 }
 
 test "n on the result starts another season of the same kind" {
