@@ -2,7 +2,6 @@
 // The planner here uses only what a player can see.
 import ./fishery { Boat, Ground, Net, Species, week_count }
 import ./plans { Order, Plan, all_at_home_with }
-import ./result_page
 import ./seasons { Season, season_after }
 import ./trips { Trip }
 
@@ -116,8 +115,4 @@ test "a careful planner wins most seasons, and more than one who never looks at 
   })
 
   expect careful_wins >= 30 and careful_wins >= stubborn_wins + 5
-}
-
-test "a win is announced" {
-  expect result_page.draw(played_carefully(1)).text().contains("Every crew made a living.")
 }

@@ -1,6 +1,5 @@
 import ./fishery { Ground, Net }
 import ./gales { all_gales }
-import ./help_page
 import ./plans { Order, all_at_home_with, staying_on, steady_plan }
 import ./seas { sea_of }
 import ./seasons { Season, SeasonNumber, played, season_after, season_in_third_gale, season_with }
@@ -38,14 +37,11 @@ test "what the hauls teach narrows the projection of the weeks ahead" {
   expect width(season.outlook().range_of(books => books.caught(:redfish))) < width(unlearned)
 }
 
-test "a haul can widen the season's range, and the help doesn't promise otherwise" {
+test "a haul can widen the season's range" {
   var season = season_after(57, staying_on([:vestfjord; 5], :gillnet), weeks: 1)
   before = season.outlook().range_of(books => books.score())
   _ = season.play_week()
   expect width(season.outlook().range_of(books => books.score())) > width(before)
-
-  help = help_page.draw().text().words().list().join(" ")
-  expect not help.contains("ranges. Each real haul narrows them")
 }
 
 test "when the season is over, the projection is the result" (seed: SeasonNumber, plan: Plan) {

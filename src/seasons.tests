@@ -52,7 +52,7 @@ pub fn season_in_third_gale(days: Int) -> Season {
   played(season_with([north, north, Gale { center: :rost, days }]), Plan.habitual(), weeks: 2)
 }
 
-fn days_in(report: Report) -> List<Int> { report.hauls.map(haul => haul.days) }
+fn days_fished(report: Report) -> List<Int> { report.hauls.map(haul => haul.days) }
 
 fn earnings_of(season: Season) -> List<Int> { Boat.all.map(boat => season.books.earned(boat)) }
 
@@ -118,7 +118,7 @@ test "a crew that has lost money lacks more than a living" {
 
 test "a gale holds the boats on three grounds, and a big boat for half as long" {
   season = played(five_day_gale(), Plan.habitual(), weeks: 1)
-  expect days_in(season.reports[0]) == [1, 1, 6, 4, 6]
+  expect days_fished(season.reports[0]) == [1, 1, 6, 4, 6]
   expect earnings_of(season) == [10_462, 29_422, 92_340, 290_312, 247_152]
   expect season.books.left(:redfish) == 4922 and season.needed_worth() == 626
 }
@@ -140,17 +140,17 @@ test "a boat that's held all week earns and learns nothing, and still crowds its
 
 test "a boat that a gale has held fishes until its ground closes" {
   var season = season_in_third_gale(days: 3)
-  for report in season.reports { expect days_in(report) == [6, 6, 3, 6, 5] }
+  for report in season.reports { expect days_fished(report) == [6, 6, 3, 6, 5] }
   expect season.books.left(:redfish) == 1130
   season.play_to_end()
-  expect days_in(season.reports[2]) == [1, 1, 4, 4, 4]
+  expect days_fished(season.reports[2]) == [1, 1, 4, 4, 4]
   expect earnings_of(season) == [196_946, 499_128, 188_118, 1_049_832, 609_950]
 }
 
 test "a gale can outlast the redfish, and the weeks that then pass have none" {
   var season = season_in_third_gale(days: each(5, 6))
   _ = season.play_week()
-  expect days_in(season.reports[2])[..2] == [0, 0] and season.gale() is none
+  expect days_fished(season.reports[2])[..2] == [0, 0] and season.gale() is none
   season.play_to_end()
   expect season.books.score() == 178_488
   expect season.reports[3..].all(report => report.gale is none)

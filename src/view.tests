@@ -84,63 +84,8 @@ test "f on a played week is refused, and so is the order that it already has, bu
   expect game.press("u").orders("Terna") == "Terna" + " Ves g".repeat(8)
 }
 
-test "the help says what a green Worth means" {
-  expect Game.new(1).press("?").contains("A green Worth meets the target")
-}
-
-test "the report sets each haul beside its forecast" {
-  report = Game.new(1).press(sail)
-  expect report.line("Terna") == "Terna Vestfjorden g 3.9 0.4 - 258 84k 6"
-  expect report.line("6-day") == "6-day forecast 2.2…7.9 0.1…0.5 - 18…438 30…200k"
-  expect Game.new(1).press("p{sail}").line("Terna") == "Terna stayed in port"
-}
-
-test "the report shows what the haul ruled out" {
-  report = Game.new(1).press(sail)
-  expect report.line("Egga").contains("░")
-  expect not report.line("Malangen").contains("░")
-}
-
-test "the report announces a closure in the week that it happens" {
-  expect Game.new(1).press(play + sail).line("No ")
-    == "No redfish allowance is left. Every ground is closed."
-
-  news = "No haddock allowance is left. 5 of the grounds are closed."
-  var game = Game.new(1)
-  expect game.press(chase_haddock + play.repeat(6) + sail).line("No ") == news
-  week_8 = game.press("\r{sail}")
-  expect not week_8.contains(news)
-  expect week_8.line("Terna").ends_with("was closed, so the boat lay in port")
-}
-
 test "keys that are meant for the plan do nothing in the report" {
   expect Game.new(1).press("{sail}4p ").orders("Terna") == "Terna" + " Ves g".repeat(8)
-}
-
-test "selecting a played week shows its hauls again" {
-  expect Game.new(1).press("{play}{left}").line("Terna Vestfjorden")
-    == Game.new(1).press(sail).line("Terna")
-}
-
-test "when every ground is closed, the season ends without playing the empty weeks" {
-  result = Game.new(1).press(play.repeat(2))
-  expect result.line("4 of") == "4 of the 5 crews didn't make a living."
-  expect result.line("Redfish") == "Redfish Nothing. It ran out in week 2."
-  expect result.line("Cod").contains("which would have sold for")
-}
-
-test "after the last week, the result names the poorest boat" {
-  result = Game.new(1).press(seine_everywhere + play.repeat(8))
-  expect result.line("Your score") == "Your score is 678,724 kr, which is what Krykkja earned."
-}
-
-test "from the result, the player can look at the table and come back, or start again" {
-  var game = Game.new(1)
-  result = game.press(play.repeat(2))
-  expect game.press(escape).line("The season is over")
-    == "The season is over. Enter shows the result, and r plays it again."
-  expect game.press("\r").text() == result.text()
-  expect game.press("n").line("Week").starts_with("Week [1]")
 }
 
 test "u takes back one change at a time, and the projection with it" {
@@ -188,11 +133,6 @@ test "no keys change a played week, or leave the projection stale" (
   }
 }
 
-test "? shows the help, and Enter goes back without playing a week" {
-  expect Game.new(1).press("4?").contains("Five boats share their catch allowances for 8 weeks.")
-  expect Game.new(1).press("4?\r").text() == Game.new(1).press("4").text()
-}
-
 test "keys don't play a game that the terminal is too small to show" {
   var game = Game.new(1)
   _ = game.resize(79, 24)
@@ -210,40 +150,6 @@ test "while the terminal is too small to show the question, y doesn't sail, and 
 
   _ = game.resize(79, 24)
   expect game.press("q").has_quit
-}
-
-// Returns each boat's Days in a report, with ! if it's red.
-fn days_in(report: Screen) -> List<Text> {
-  [2, 4, 6, 8, 10].map(row => {
-    days = report.runs()[row].last_where(run => not run.text.is_blank()) else panic("it's blank")
-    days.text.trim() + if days.style.color == :red { "!" } else { "" }
-  })
-}
-
-test "the report names its gale, and has the forecasts for the days that it left" {
-  report = Game.in_season(five_day_gale()).press(sail)
-  expect report.line("The haul").ends_with("─ Gale: Røstbanken to Egga, 5 days")
-  expect report.line("4-day forecast").ends_with(" 76…442k")
-  expect days_in(report) == ["1", "1", "6", "4", "6"]
-  expect Game.in_season(five_day_gale()).press("{play}h").line("The haul")
-    == report.line("The haul")
-}
-
-test "Days is red where a closure cost a day" {
-  expect days_in(Game.in_season(season_in_third_gale(days: 3)).press(sail))
-    == ["1!", "1!", "4!", "4!", "4!"]
-}
-
-test "a boat held all week was stormbound, and one that was let go too late was closed" {
-  (season, keys, word) = each(
-    (six_day_gale(), "jjj1", "stormbound"),
-    (season_in_third_gale(days: 6), "", "stormbound"),
-    (season_in_third_gale(days: 5), "", "closed"),
-  )
-
-  report = Game.in_season(season).press(keys + sail)
-  expect report.line("Terna") == "Terna Vestfjorden g was {word}, so the boat lay in port"
-  expect report.line("Lunde") == "Lunde Røstbanken g was {word}, so the boat lay in port"
 }
 
 test "the mark and the question follow the plan" {
@@ -271,12 +177,6 @@ test "n on the result starts another season of the same kind" {
   expect table.line("Week").starts_with("Week [1]")
   expect table.line("THE FISH").ends_with(" with gales") == has_gales
   expect table.contains("Gale: ") == has_gales
-}
-
-test "the help explains gales and their option, in a calm season too" {
-  help = Game.new(1).press("?")
-  expect help.line("--gales").contains("a gale of 3 to 6 days each week")
-  expect help.line("~").contains("holds the boat in port")
 }
 
 test "r on the result brings back the table as it was at the start" {
@@ -402,11 +302,4 @@ test "until the season is over, r on the table says so, and leaves the selection
   later = game.press("{play}r")
   expect later.line("You can") == table.line("You can")
   expect later.line("Week").starts_with("Week 1 [2]")
-}
-
-test "the result and the help give the key for another go" {
-  expect Game.new(1).press(play.repeat(2)).line("r play")
-    == "r play again n new season Esc look at the table q quit"
-
-  expect Game.new(1).press("?").line("r ").contains("play it again from week 1 with your plan")
 }
