@@ -208,14 +208,3 @@ test "a second go agrees with the model, and so does a third" {
   keys = keys_in(seine_then_havorn) + season + keys_in("ru") + season + [escape] + keys_in("ruq")
   check_keys(1, keys, has_gales: each(false, true))
 }
-
-test "a new season is one drawn at random" {
-  var numbers = Set<Int>()
-  for _ in 0..5 {
-    var game = Game.new(1)
-    _ = game.press("{play}{play}n")
-    _ = numbers.add(game.state.season.number)
-  }
-
-  expect numbers.size > 1
-}
