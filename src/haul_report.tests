@@ -34,6 +34,11 @@ test "the report announces a closure in the week that it happens" {
   expect week_8.line("Terna").ends_with("was closed, so the boat lay in port")
 }
 
+test "two allowances can run out in one week" {
+  report = Game.new(76).press("sfj".repeat(5) + play.repeat(7) + sail)
+  expect report.line("No ") == "No haddock or redfish allowance is left. Every ground is closed."
+}
+
 test "selecting a played week shows its hauls again" {
   expect Game.new(1).press("{play}{left}").line("Terna Vestfjorden")
     == Game.new(1).press(sail).line("Terna")

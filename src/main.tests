@@ -2,7 +2,7 @@
 import sockets { FakeSignals }
 import system { FakeEnv, FakeLog, FakeStdin, FakeStdout }
 import unix { FakeTerminal }
-import ./driver { escape, play }
+import ./driver { escape, play, sail }
 import ./fishery { Ground }
 import ./plans { Order }
 import ./seasons { played }
@@ -88,6 +88,23 @@ test "q prints the score of each go that was played to its end, and of no other"
   expect printed()
     == "Season 7: the poorest boat earned 233,862 kr.\n"
       + "Season 7: the poorest boat earned 262,692 kr.\n"
+}
+
+test "q on the last week's report doesn't ask, and prints the score" {
+  run_as_written()
+  Env.arguments = ["76"]
+  Stdin.after(1s, "\r" + "sfj".repeat(5) + play.repeat(7) + "{sail}q")
+  expect main() == 0
+  expect printed() == "Season 76: the poorest boat earned 575,568 kr.\n"
+}
+
+test "a score of 0 is printed too, and so is a loss" {
+  run_as_written()
+  (orders, score) = each(("pfj", "0"), ("1sfj", "-300,000"))
+  Env.arguments = ["7"]
+  Stdin.after(1s, "\r" + orders.repeat(5) + play.repeat(8) + "q")
+  expect main() == 0
+  expect printed() == "Season 7: the poorest boat earned {score} kr.\n"
 }
 
 test "Ctrl-C in a new season prints the goes before it, even if their scores are the same" {

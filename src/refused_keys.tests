@@ -50,3 +50,11 @@ test "in the middle of a season, r on the table changes nothing but the message"
   _ = game.press("r")
   expect game.state == expected
 }
+
+test "a message outlasts the help, and goes with a move, even one that's stopped by the edge" {
+  var game = Game.new(7)
+  expect game.press("u").advice() == "There's no change of plan to undo."
+  expect game.press("?\r").advice() == "There's no change of plan to undo."
+  expect game.press("h").advice()
+    == "Worth is kroner earned per kg of redfish. The fleet must average 536."
+}

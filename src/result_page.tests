@@ -17,6 +17,42 @@ test "a win is announced" {
   expect draw(played_carefully(1)).text().contains("Every crew made a living.")
 }
 
+// This gives Skarven a seine on Malangen, and Havørn a seine at home.
+const two_seines = "jjj4sfjsf"
+
+test "a good season is called one" {
+  var game = Game.new(7)
+  expect game.press(two_seines).line("The poorest")
+    == "The poorest boat is heading for 335…887k. Odds that all make 750k: 16%"
+
+  result = game.press(play.repeat(8))
+  expect result.line("Every crew")
+    == "Every crew made a living. It was a good season. A great one pays 1150k."
+  expect result.line("Your score") == "Your score is 995,040 kr, which is what Terna earned."
+}
+
+test "a great season is talked about" {
+  result = Game.new(1063).press(two_seines + play.repeat(8))
+  expect result.line("Every crew")
+    == "Every crew made a living. They'll talk about this season for years."
+  expect result.line("Your score") == "Your score is 1,196,172 kr, which is what Skarven earned."
+}
+
+test "a fleet that stays in port scores 0, and leaves its allowances whole" {
+  result = Game.new(7).press("pfj".repeat(5) + play.repeat(8))
+  expect result.line("5 of") == "5 of the 5 crews didn't make a living."
+  expect result.line("Your score") == "Your score is 0 kr, which is what Terna earned."
+  expect result.line("Cod") == "Cod 170 t, which would have sold for 4760k"
+}
+
+test "a loss can be the score, and has no bar" {
+  result = Game.new(7).press("1sfj".repeat(5) + play.repeat(8))
+  expect result.line("Your score") == "Your score is -300,000 kr, which is what Havørn earned."
+  expect result.line("Krykkja") == "Krykkja -116k │"
+  expect result.line("Skarven") == "Skarven 0k │"
+  expect result.line("Havørn") == "Havørn -300k │"
+}
+
 test "the result gives its keys" {
   expect Game.new(1).press(play.repeat(2)).line("r play")
     == "r play again n new season Esc look at the table q quit"
