@@ -10,7 +10,7 @@ import ./app { App }
 import ./gales { Weather }
 import ./projections { project }
 import ./seas { Sea }
-import ./seasons { Season, SeasonNumber }
+import ./seasons { Season, SeasonNumber, random_season_number }
 import ./view
 
 // Nothing peeks. A sea is looked into only to project the season, or to play a week, and weeks are
@@ -50,7 +50,7 @@ fn run_on_screen(edit app: App) -> ui.Ending {
 
 fn main() -> u8 {
   options = cli.read<Options>("bycatch") catch e { return cli.report(e) }
-  var app = App.new(options.season else view.random_season_number(), options.gales)
+  var app = App.new(options.season else random_season_number(), options.gales)
   app.open_help()
   ending = run_on_screen(edit app) catch e {
     return io.report(1, "bycatch: can't use the terminal: {e}")

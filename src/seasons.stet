@@ -18,6 +18,9 @@ pub const living = 750_000
 // with 0, so a season with that number would have its real sea among the imagined ones.
 pub type SeasonNumber = Int where it >= 1, "must be 1 or more"
 
+// The numbers are kept short, so that one is easy to pass on.
+pub fn random_season_number() -> SeasonNumber { 1 + Random.below(99_999) }
+
 pub type Season {
   pub readonly number: SeasonNumber,
   sea: Sea,

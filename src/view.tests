@@ -1,5 +1,6 @@
 // The view as a whole: terminals of every size, and what no key may do.
 import ./driver { Game, sail }
+import ./seasons { SeasonNumber }
 
 test "a screen of any size is drawn, or asks for more room" (width: u8, height: u8) {
   text = Game.new(1).resize(width, height).text()
