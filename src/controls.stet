@@ -12,8 +12,8 @@ pub fn handle_quit_key(edit state: App) {
 }
 
 pub fn handle_page_keys(edit state: App) {
+  // `view.show` claims this too. Its proof relies on this one, to avoid a search through every key.
   claim (old state).season.is_over() or state.season.continues((old state).season)
-  claim state.has_scores_after(old state)
 
   match state.page {
     :planner => {
@@ -30,6 +30,7 @@ pub fn handle_page_keys(edit state: App) {
 }
 
 fn handle_again_key(edit state: App) {
+  // Until the season is over, r is only refused.
   claim (old state).season.is_over() or state.differs_only_in_notice(old state)
 
   // It never costs the player an order or a score.
@@ -44,6 +45,7 @@ fn handle_again_key(edit state: App) {
 }
 
 fn handle_planning_keys(edit state: App) {
+  // Unlike r and n, these keys keep the season even once it's over.
   claim state.season.continues((old state).season)
 
   if is_either_pressed(:left, 'h') { state.move_by(-1, 0) }

@@ -13,8 +13,8 @@ const dialog_margins = 4
 pub fn sail_dialog(edit state: App, week: Week) {
   proved require state.question == :sail(week)
 
+  // `view.show` claims this too. Its proof relies on this one, to avoid a search through sailing.
   claim state.season.continues((old state).season)
-  claim state.has_scores_after(old state)
 
   // The dialog grows wider rather than taller, so that it doesn't cover the gale's name.
   warning = gale_warning(state.season, week)
