@@ -28,8 +28,8 @@ pub type App {
   pub readonly week: Week = 0,
   // The plans that `undo` goes back through, since the last week was played.
   earlier_plans: List<Plan> = [],
-  // Why the last key did nothing. This is usually empty.
-  pub readonly notice: Text = "",
+  // Why the last key was refused. This is usually empty.
+  pub readonly message: Text = "",
   // Every go that has been played to its end, in order. These are only shown on quitting.
   pub readonly scores: List<Score> = [],
 }
@@ -61,7 +61,7 @@ pub fn App.new_season(self, number: SeasonNumber) -> App {
 // Another go at the season. Of the interface's state, only the scores carry over.
 pub fn App.again(self) -> App {
   claim result.season == @season.again() and result.scores == @scores
-  claim result.page is :planner and result.question is none and result.notice.is_empty()
+  claim result.page is :planner and result.question is none and result.message.is_empty()
   claim result.boat is :terna and result.week == 0 and result.earlier_plans.is_empty()
 
   start(@season.again(), copy @scores)
@@ -72,25 +72,7 @@ fn start(season: Season, take scores: List<Score>) -> App {
 }
 
 // Says why a key did nothing.
-pub fn App.refuse(edit self, reason: Str) { @notice = reason }
-
-pub spec fn App.differs_only_in_notice(self, other: App) -> Bool {
-  self == App { ..other, notice: @notice }
-}
-
-// Whether every change that could be undone in `earlier` still can be.
-pub spec fn App.keeps_undo_of(self, earlier: App) -> Bool {
-  earlier.earlier_plans.is_prefix_of(@earlier_plans)
-}
-
-// Whether the scores are those of `earlier`, followed by this go's just if it has ended since.
-pub spec fn App.has_scores_after(self, earlier: App) -> Bool {
-  if @season.is_over() and not earlier.season.is_over() {
-    @scores == earlier.scores + [score_of(@season)]
-  } else {
-    @scores == earlier.scores
-  }
-}
+pub fn App.refuse(edit self, message: Str) { @message = message }
 
 pub fn App.selected_order(self) -> Order { @season.plan.order(@week, @boat) }
 
@@ -98,7 +80,7 @@ pub fn App.selected_order(self) -> Order { @season.plan.order(@week, @boat) }
 pub fn App.move_by(edit self, weeks: i8, boats: i8) {
   @week = (@week + weeks).clamp(0, week_count - 1)
   @boat = Boat.all[(Int(@boat) + boats).clamp(0, boat_count - 1)]
-  @notice.clear()
+  @message.clear()
 }
 
 // With no ground, the boat stays in port.
@@ -114,7 +96,7 @@ pub fn App.choose_net(edit self, net: Net) {
 pub fn App.fill_row(edit self) { @give_order(@selected_order(), until: week_count - 1) }
 
 fn App.give_order(edit self, order: Order, until: Week) {
-  claim if (old @season).is_played(old @week) { @differs_only_in_notice(old self) }
+  claim if (old @season).is_played(old @week) { @differs_only_in_message(old self) }
 
   if @season.is_played(@week) {
     return @refuse("That week has been played. You can only change the weeks ahead.")
@@ -122,13 +104,13 @@ fn App.give_order(edit self, order: Order, until: Week) {
 
   var plan = copy @season.plan
   for week in @week..=until { plan.set(week, @boat, order) }
-  @notice.clear()
+  @message.clear()
   if plan != @season.plan { @earlier_plans.push(@season.plan) }
   @adopt(plan)
 }
 
 pub fn App.undo(edit self) {
-  @notice.clear()
+  @message.clear()
   plan = @earlier_plans.pop() else return @refuse("There's no change of plan to undo.")
   @adopt(plan)
 }
@@ -143,7 +125,7 @@ fn App.adopt(edit self, plan: Plan) {
 
 // Asks about the next week, or shows the result again if there isn't one.
 pub fn App.ask_to_sail(edit self) {
-  @notice.clear()
+  @message.clear()
   if @season.next_week() is some(week) { @question = :sail(week) } else { @page = :result }
 }
 
@@ -192,3 +174,23 @@ pub fn App.has_season_to_lose(self) -> Bool {
 pub fn App.ask_to_quit(edit self) { @question = :quit }
 
 pub fn App.drop_question(edit self) { @question = none }
+
+// The rest of this file is terms for the claims about what a key may change.
+
+pub spec fn App.differs_only_in_message(self, other: App) -> Bool {
+  self == App { ..other, message: @message }
+}
+
+// Whether every change that could be undone in `earlier` still can be.
+pub spec fn App.keeps_undo_of(self, earlier: App) -> Bool {
+  earlier.earlier_plans.is_prefix_of(@earlier_plans)
+}
+
+// Whether the scores are those of `earlier`, followed by this go's just if it has ended since.
+pub spec fn App.has_scores_after(self, earlier: App) -> Bool {
+  if @season.is_over() and not earlier.season.is_over() {
+    @scores == earlier.scores + [score_of(@season)]
+  } else {
+    @scores == earlier.scores
+  }
+}

@@ -31,7 +31,7 @@ pub fn handle_page_keys(edit state: App) {
 
 fn handle_again_key(edit state: App) {
   // Until the season is over, r is only refused.
-  claim (old state).season.is_over() or state.differs_only_in_notice(old state)
+  claim (old state).season.is_over() or state.differs_only_in_message(old state)
 
   // It never costs the player an order or a score.
   claim state.season.plan == (old state).season.plan and state.scores == (old state).scores

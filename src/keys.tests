@@ -38,7 +38,7 @@ fn Model.plan(self) -> Plan { @plans[@plans.size - 1] }
 fn Model.season(self) -> Season { season_after(@number, @plan(), @played, @has_gales) }
 
 // Returns the message for a key that's refused, and so changes nothing.
-fn Model.refusal(self, key: Str) -> Text? {
+fn Model.message_for(self, key: Str) -> Text? {
   if @page is not :planner or @is_asking_to_sail or @is_asking_to_quit { return none }
   if keys_in("123456pgstf").has(key) and @week < @played {
     return "That week has been played. You can only change the weeks ahead."
@@ -119,7 +119,7 @@ fn Model.sail(edit self) {
 
 fn is_listing_grounds(screen: Screen) -> Bool { screen.contains("6 Nordkapp") }
 
-fn is_refusing(screen: Screen) -> Bool {
+fn shows_message(screen: Screen) -> Bool {
   [
     "That week has been played.",
     "You can play this season again",
@@ -141,7 +141,7 @@ fn check_keys(number: SeasonNumber, keys: [Text], has_gales: Bool = false) {
   for key in keys {
     screen = game.press(key)
     state = game.state
-    if model.refusal(key) is some(message) {
+    if model.message_for(key) is some(message) {
       expect screen.advice() == message
     } else if key == "n" and model.page is :result {
       model = Model { number: state.season.number, has_gales, plans: [Plan.habitual()] }
@@ -156,7 +156,7 @@ fn check_keys(number: SeasonNumber, keys: [Text], has_gales: Bool = false) {
     expect (state.week, Int(state.boat)) == (model.week, model.row)
     expect state.page == model.page
     expect shows_target(screen, state.season)
-      == (is_listing_grounds(screen) and not is_refusing(screen))
+      == (is_listing_grounds(screen) and not shows_message(screen))
     expect screen.contains("Give up this season?") == model.is_asking_to_quit
     expect screen.contains("Sail week") == model.is_asking_to_sail
     expect screen.contains("Sail week {model.played + 1}?") == model.is_asking_to_sail

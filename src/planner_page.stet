@@ -63,7 +63,7 @@ fn draw_gale(edit page: Frame, row: Int, state: App) {
 }
 
 fn draw_advice(edit page: Frame, row: Int, state: App) {
-  if not state.notice.is_empty() { return page.put(0, row, state.notice, caution) }
+  if not state.message.is_empty() { return page.put(0, row, state.message, caution) }
   if state.season.is_over() {
     advice = "The season is over. Enter shows the result, and r plays it again."
     return page.put(0, row, advice, plain)
