@@ -62,7 +62,7 @@ These hold for every season, calm or with gales, and every plan. They're about t
 ### Where the proofs stop
 - They take the tables in src/fishery.stet, the 750,000 kroner of a living, and the sums for a day's catch and a day's costs, as given.
 - They don't say that a projection is any good, or that a forecast is narrow enough to be useful.
-- "No peeking" watches the three functions that read a sea or its gales today: `Sea.stock`, `Sea.luck` and `Weather.gale`. Projections call them too, on the seas and gales that they imagine. The proofs wouldn't notice a new way to reach the real ones, such as working them out from the season's number.
+- "No peeking" watches the three functions that read a sea or its gales today: `Sea.stock`, `Sea.luck` and `Weather.secret_gale`. Projections call them too, on the seas and gales that they imagine. The proofs wouldn't notice a new way to reach the real ones, such as working them out from the season's number.
 - They don't rule out a crash. The program checks as it runs for a bad index, an overflow, or an order or an undo that would reach into a played week, and stops if it finds one.
 
 ## What's only tested

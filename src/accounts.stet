@@ -1,7 +1,7 @@
 // The fleet's books: what has been counted against the shared allowances, and what each boat has
 // earned. They decide which grounds are open.
 import ./fishery { Boat, Ground, Species, Week, boat_count, days_per_week, species_count }
-import ./gales { Gale, Weather }
+import ./gales { Gale }
 import ./hauls { Haul }
 import ./plans { Plan }
 import ./seas { Sea }
@@ -37,12 +37,6 @@ pub fn Books.is_open(self, ground: Ground) -> Bool {
 }
 
 pub fn Books.is_every_ground_closed(self) -> Bool { not Ground.all.any(ground => @is_open(ground)) }
-
-// The gale of a week that begins with these books. Once every ground is closed, there are no more.
-pub fn Books.gale_from(self, weather: Weather?, week: Week) -> Gale? {
-  gale = (try weather).gale(week)
-  if @is_every_ground_closed() { none } else { gale }
-}
 
 pub fn Books.poorest_boat(self) -> Boat {
   var poorest = Boat.all[0]

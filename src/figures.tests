@@ -84,7 +84,7 @@ fn earned_in(hauls: [Haul], boat: Boat) -> Int {
 // Returns none for a week whose gale is still secret.
 fn gale_of(season: Season, week: Week) -> Gale? {
   if week < season.reports.size { return season.reports[week].gale }
-  if week == season.reports.size { season.gale() } else { none }
+  if week == season.reports.size { season.announced_gale() } else { none }
 }
 
 // The days on which no gale that the player knows of holds the boat.
@@ -225,7 +225,7 @@ fn target_after(hauls: [Haul]) -> Int? {
 }
 
 fn announcement(season: Season) -> Text {
-  season.gale().map(gale => "[{season.reports.size + 1}] {gale.title()}") else ""
+  season.announced_gale().map(gale => "[{season.reports.size + 1}] {gale.title()}") else ""
 }
 
 fn check_grounds(lines: [Text], season: Season, week: Week, boat: Boat) {

@@ -46,7 +46,13 @@ pub fn Weather.draw(edit rng: Rng) -> Weather {
   Weather { gales }
 }
 
-pub fn Weather.gale(self, week: Week) -> Gale { @gales[week] }
+// This gives any week's gale, announced or not, so a claim in main.stet limits who may reach it.
+pub fn Weather.secret_gale(self, week: Week) -> Gale { @gales[week] }
+
+// Gives out a week's gale as that week begins. Once every ground is closed, there are no more.
+pub fn Weather.announce(self, week: Week, is_every_ground_closed: Bool) -> Gale? {
+  if is_every_ground_closed { none } else { @secret_gale(week) }
+}
 
 pub fn Weather.with_gale(take self, week: Week, gale: Gale) -> Weather {
   @gales[week] = gale

@@ -52,7 +52,7 @@ test "a gale tells nothing about another week's" {
   var pairs = Map<(Gale, Gale), Int>()
   for seed in 1..=24 * 24 * 100 {
     weather = weather_of(seed)
-    pairs.increment((weather.gale(first), weather.gale(second)))
+    pairs.increment((weather.secret_gale(first), weather.secret_gale(second)))
   }
 
   expect pairs.size == 24 * 24 and pairs.all((_, count) => 55 <= count <= 145)
@@ -65,7 +65,9 @@ test "a gale tells nothing about the stocks" {
   for seed in 1..=24 * 2 * 200 {
     sea = sea_of(seed)
     for ground in Ground.all {
-      counts.increment((ground, sea.stock(ground, Species.cod) > 100, weather_of(seed).gale(0)))
+      counts.increment(
+        (ground, sea.stock(ground, Species.cod) > 100, weather_of(seed).secret_gale(0))
+      )
     }
   }
 

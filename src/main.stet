@@ -20,7 +20,7 @@ claim never uses Sea.luck except [project, Season.play_week]
 claim never uses Season.play_week except [App.sail]
 
 // A gale is looked up only to announce it, or in the weather that a projection has imagined.
-claim never uses Weather.gale except [project, Season.gale]
+claim never uses Weather.secret_gale except [project, Season.announced_gale]
 
 // Plan a season for five boats that share their fishing allowances.
 data Options {

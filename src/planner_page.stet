@@ -58,7 +58,7 @@ fn draw_score(edit page: Frame, row: Int, state: App) {
 
 // The gale has its week in brackets, since another week may be selected.
 fn draw_gale(edit page: Frame, row: Int, state: App) {
-  (some(week), some(gale)) = (state.season.next_week(), state.season.gale()) else return
+  (some(week), some(gale)) = (state.season.next_week(), state.season.announced_gale()) else return
   look.put_right(edit page, columns, row, " [{week + 1}] {gale.title()}", look.stormy)
 }
 

@@ -57,7 +57,7 @@ pub fn project(
 fn play_out(plan: Plan, weeks_played: Size, books: Books, sea: Sea, weather: Weather?) -> Future {
   var future = Future { books }
   for week in weeks_played..week_count {
-    gale = future.books.gale_from(weather, week)
+    gale = weather?.announce(week, future.books.is_every_ground_closed())
     for haul in future.books.fish_week(plan, week, sea, gale) {
       future.is_cut_short[week][Int(haul.trip.boat)] = haul.is_cut_short()
     }

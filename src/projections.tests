@@ -239,7 +239,12 @@ test "a projection agrees with a plain replay of the weeks ahead" (
   for week in weeks_played..8 {
     var cut_short = List<Boat>()
     for at, sea in seas {
-      var gale: Gale? = if week == weeks_played { season.gale() } else { weathers[at].gale(week) }
+      var gale: Gale? = if week == weeks_played {
+        season.announced_gale()
+      } else {
+        weathers[at].secret_gale(week)
+      }
+
       if not has_gales or Ground.all.all(each => not all_books[at].is_open(each)) { gale = none }
       for haul in all_books[at].fish_week(plan, week, sea, gale) {
         if haul.days + haul.trip.days_held < 6 { cut_short.push(haul.trip.boat) }

@@ -77,7 +77,7 @@ pub type Season {
   claim every week, report in @reports {
     report.gale
       == if Ground.all.any(ground => report.books_before.is_open(ground)) {
-        @weather?.gale(week)
+        @weather?.secret_gale(week)
       } else {
         none
       }
@@ -160,22 +160,18 @@ pub fn Season.title(self) -> Text {
 // Returns none when the season is over.
 pub fn Season.next_week(self) -> Week? { Week.of(@reports.size) }
 
-// The gale that has been announced, which is the next week's.
-pub fn Season.gale(self) -> Gale? {
+// The next week's gale, which is the only one ahead that the player may know.
+pub fn Season.announced_gale(self) -> Gale? {
   claim (result is not none)
     == (@has_gales() and not @is_over() and Ground.all.any(ground => @books.is_open(ground)))
 
-  @books.gale_from(@weather, try @next_week())
-}
-
-// The announced gale, if it's this week's.
-pub fn Season.gale_in(self, week: Week) -> Gale? {
-  if @next_week() == week { @gale() } else { none }
+  (try @weather).announce(try @next_week(), @books.is_every_ground_closed())
 }
 
 // Whether the announced gale will hold the boat in this week, as the plan stands.
 pub fn Season.will_hold(self, week: Week, boat: Boat) -> Bool {
-  trips.planned(@plan, week, boat, @gale_in(week)) is some(trip) and trip.days_held > 0
+  if @next_week() != week { return false }
+  trips.planned(@plan, week, boat, @announced_gale()) is some(trip) and trip.days_held > 0
 }
 
 pub fn Season.is_over(self) -> Bool { @next_week() is none }
@@ -213,7 +209,9 @@ spec fn Season.shortfall(self) -> Int {
   Boat.all.sum(boat => if @books.earned(boat) < living { living - @books.earned(boat) } else { 0 })
 }
 
-pub fn Season.outlook(self) -> Outlook { project(@plan, @reports.size, @books, @chart, @gale()) }
+pub fn Season.outlook(self) -> Outlook {
+  project(@plan, @reports.size, @books, @chart, @announced_gale())
+}
 
 // Two fleets with the same plan, the same hauls and the same gale drawn for the next week have the
 // same estimates, and get the same announcement and projection, however their seas and their later
@@ -221,9 +219,11 @@ pub fn Season.outlook(self) -> Outlook { project(@plan, @reports.size, @books, @
 pub proof fn outlook_ignores_the_sea(a: Season, b: Season) {
   require a.plan == b.plan and a.reports.size == b.reports.size
   require every week in 0..a.reports.size { a.reports[week].hauls == b.reports[week].hauls }
-  require if a.next_week() is some(week) { a.weather?.gale(week) == b.weather?.gale(week) }
+  require if a.next_week() is some(week) {
+    a.weather?.secret_gale(week) == b.weather?.secret_gale(week)
+  }
 
-  claim a.books == b.books and a.chart == b.chart and a.gale() == b.gale()
+  claim a.books == b.books and a.chart == b.chart and a.announced_gale() == b.announced_gale()
   claim if a.outlook() returns first {
     if b.outlook() returns second { first == second }
   }
@@ -253,14 +253,14 @@ pub fn Season.play_week(edit self) -> Week {
   claim result == old @reports.size
   claim @reports.size == result + 1 and @reports[..result] == old @reports
   claim @plan == old @plan and @sea == old @sea
-  claim @reports[result].gale == (old self).gale()
+  claim @reports[result].gale == (old self).announced_gale()
   claim @reports[result].chart_before == old @chart
   claim @chart.is_within(old @chart)
 
   week = @reports.size
   books_before = @books
   chart_before = @chart
-  gale = @gale()
+  gale = @announced_gale()
   hauls = @books.fish_week(@plan, week, @sea, gale)
   for at, haul in hauls {
     invariant @chart.allows(@sea) and @chart.is_learned_from(chart_before, hauls[..at])

@@ -26,7 +26,8 @@ pub fn twin_season(season: Season, number: SeasonNumber, reports: [Report]) -> S
   var announced = reports.filter_map(report => report.gale)
   if Week.of(reports.size) is some(next) {
     books = reports.last()?.books_after else Books.new()
-    if books.gale_from(season.weather, next) is some(gale) { announced.push(gale) }
+    gale = season.weather?.announce(next, books.is_every_ground_closed())
+    if gale is some(known) { announced.push(known) }
   }
 
   other = Season.new(number, season.has_gales())
@@ -150,7 +151,7 @@ test "a boat that a gale has held fishes until its ground closes" {
 test "a gale can outlast the redfish, and the weeks that then pass have none" {
   var season = season_in_third_gale(days: each(5, 6))
   _ = season.play_week()
-  expect days_fished(season.reports[2])[..2] == [0, 0] and season.gale() is none
+  expect days_fished(season.reports[2])[..2] == [0, 0] and season.announced_gale() is none
   season.play_to_end()
   expect season.books.score() == 178_488
   expect season.reports[3..].all(report => report.gale is none)
@@ -158,7 +159,7 @@ test "a gale can outlast the redfish, and the weeks that then pass have none" {
 
 test "a season with gales has the sea of the calm one, which has no gale" (number: SeasonNumber) {
   expect Season.new(number, has_gales: true).sea == Season.new(number).sea
-  expect Season.new(number).gale() is none
+  expect Season.new(number).announced_gale() is none
 }
 
 test "each week's gale is the one announced, whether the fleet fishes or stays in port" (
@@ -168,8 +169,8 @@ test "each week's gale is the one announced, whether the fleet fishes or stays i
   var fishing = season_after(number, plan, weeks: 0, has_gales: true)
   var idle = season_after(number, all_in_port(), weeks: 0, has_gales: true)
   while not fishing.is_over() and not fishing.books.is_every_ground_closed() {
-    announced = fishing.gale()
-    expect announced is not none and idle.gale() == announced
+    announced = fishing.announced_gale()
+    expect announced is not none and idle.announced_gale() == announced
     week = fishing.play_week()
     _ = idle.play_week()
     expect fishing.reports[week].gale == announced

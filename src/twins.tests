@@ -70,7 +70,7 @@ test "twins look the same after any keys" (number: SeasonNumber, seed: Int) {
 
 test "every season with gales starts the same, but for its first gale" (number: SeasonNumber) {
   state = App.new(number, has_gales: true)
-  first = state.season.gale() else panic("every ground is open")
+  first = state.season.announced_gale() else panic("every ground is open")
   expect twin_app(state, 1, []) == app_showing(season_with([first], number: 1), :planner)
 }
 
@@ -123,8 +123,8 @@ test "a twin has the same hauls so far, and different ones ahead" {
 test "a twin has the gales announced so far, and different ones ahead" {
   var game = Game.new(7, has_gales: true)
   var twin = Game.of(twin_app(game.state, 8, []))
-  expect twin.state.season.gale() == game.state.season.gale()
+  expect twin.state.season.announced_gale() == game.state.season.announced_gale()
   _ = game.press(sail)
   _ = twin.press(sail)
-  expect twin.state.season.gale() != game.state.season.gale()
+  expect twin.state.season.announced_gale() != game.state.season.announced_gale()
 }
