@@ -99,13 +99,7 @@ spec fn weight_before(day: Int, haul: Haul, species: Species) -> Int {
 
 // Plays one week of the plan in this sea and this gale, and returns a haul for each boat that was
 // to sail.
-pub fn Books.fish_week(
-  edit self,
-  plan: Plan,
-  week: Week,
-  sea: Sea,
-  gale: Gale? = none,
-) -> List<Haul> {
+pub fn Books.fish_week(edit self, plan: Plan, week: Week, sea: Sea, gale: Gale?) -> List<Haul> {
   // Every fish counts, and each boat is paid for its own.
   claim every species: Species {
     @caught(species) == (old self).caught(species) + result.sum(haul => haul.weight(species))

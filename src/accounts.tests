@@ -20,28 +20,28 @@ test "a species with no allowance left closes the grounds where it's found" {
 
 test "the last kilogram of redfish gives every boat one more day, and no more" {
   var books = with_left(:redfish, 1)
-  fleet = books.fish_week(Plan.habitual(), 0, sea_of(1))
+  fleet = books.fish_week(Plan.habitual(), 0, sea_of(1), gale: none)
   expect fleet.map(haul => haul.days) == [1, 1, 1, 1, 1]
   expect books.left(:redfish) == 1 - fleet.sum(haul => haul.daily_catch(:redfish))
 }
 
 test "boats on grounds with no cod go on after the cod has run out" {
   var books = with_left(:cod, 1)
-  fleet = books.fish_week(Plan.habitual(), 0, sea_of(1))
+  fleet = books.fish_week(Plan.habitual(), 0, sea_of(1), gale: none)
   expect fleet.map(haul => haul.days) == [1, 1, 6, 6, 1]
 }
 
 test "a boat that's in port, or shut out, neither earns nor pays" {
   var books = with_left(:cod, 0), plan = Plan.habitual()
   plan.set(0, :skarven, Order { ground: none, net: :trawl })
-  _ = books.fish_week(plan, 0, sea_of(1))
+  _ = books.fish_week(plan, 0, sea_of(1), gale: none)
   expect Boat.all.filter(boat => books.earned(boat) != 0) == [:krykkja]
 }
 
 test "a boat that's shut out brings home the same haul from any sea" (seed: Int) {
   var books = with_left(:redfish, 0), other_books = with_left(:redfish, 0)
-  expect books.fish_week(Plan.habitual(), 0, sea_of(seed))
-    == other_books.fish_week(Plan.habitual(), 0, sea_of(1))
+  expect books.fish_week(Plan.habitual(), 0, sea_of(seed), gale: none)
+    == other_books.fish_week(Plan.habitual(), 0, sea_of(1), gale: none)
 }
 
 test "a ground can close before the gale lets a boat go, and a day held isn't a day cut short" {
@@ -83,7 +83,7 @@ fn check_landings(sea: Sea, plan: Plan, gales: [Gale?; week_count]) {
     for day in 1..=6 {
       used_up = Species.all.filter(species => total_landed(landings, species) >= species.allowance)
       for boat in Boat.all {
-        trip = trips.planned(plan, week, boat) else continue
+        trip = trips.planned(plan, week, boat, gale: none) else continue
         if used_up.any(species => trip.ground.reputation(species) > 0) { continue }
         if gales[week] is some(gale) and is_held(boat, trip.ground, day, gale) { continue }
         costs.get_or_insert(boat, 0) += trip.daily_cost()

@@ -43,7 +43,7 @@ fn trips_open_to(boat: Boat, weeks: [Int], plan: Plan) -> List<Trip> {
   for week in weeks {
     for ground in Ground.all {
       for net in Net.all {
-        found.push(Trip { ..trips.considered(plan, week, boat, ground), net })
+        found.push(Trip { ..trips.considered(plan, week, boat, ground, gale: none), net })
       }
     }
   }

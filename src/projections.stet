@@ -36,13 +36,7 @@ data Future {
 
 // `gale` is the next week's. If there's none, the season is calm or the fishing is over, so no
 // later ones are imagined.
-pub fn project(
-  plan: Plan,
-  weeks_played: Size,
-  books: Books,
-  chart: Chart,
-  gale: Gale? = none,
-) -> Outlook {
+pub fn project(plan: Plan, weeks_played: Size, books: Books, chart: Chart, gale: Gale?) -> Outlook {
   var rng = random.new(imagination_seed), gale_rng = weather_rng(imagination_seed)
   var futures = List<Future>()
   for _ in 0..sea_count {

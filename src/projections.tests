@@ -25,7 +25,7 @@ test "the projection warns that habit will close the grounds" {
 test "a boat that stays in port is projected to earn nothing, and risks no closure" {
   var plan = Plan.habitual()
   for week in 0..week_count { plan.set(week, :lunde, Order { ground: none, net: :seine }) }
-  outlook = project(plan, 0, Books.new(), Chart.new())
+  outlook = project(plan, 0, Books.new(), Chart.new(), gale: none)
   expect outlook.range_of(books => books.earned(:lunde)) == Range { low: 0, middle: 0, high: 0 }
   expect outlook.odds_of_closure(7, :lunde) == 0
 }
@@ -33,7 +33,8 @@ test "a boat that stays in port is projected to earn nothing, and risks no closu
 test "what the hauls teach narrows the projection of the weeks ahead" {
   plan = all_at_home_with(:seine)
   season = season_after(each(1..=10), plan, weeks: 1)
-  unlearned = project(plan, 1, season.books, Chart.new()).range_of(books => books.caught(:redfish))
+  unlearned = project(plan, 1, season.books, Chart.new(), gale: none)
+    .range_of(books => books.caught(:redfish))
   expect width(season.outlook().range_of(books => books.caught(:redfish))) < width(unlearned)
 }
 
@@ -104,7 +105,8 @@ test "the first week's range for the redfish can be trusted" {
   grounds: List<Ground> = [:nordkapp, :vestfjord, :vestfjord, :nordkapp, :fugloy]
   nets: List<Net> = [:gillnet, :gillnet, :seine, :seine, :gillnet]
   plan = steady_plan(boat => Order { ground: grounds[Int(boat)], net: nets[Int(boat)] })
-  range = project(plan, 0, Books.new(), Chart.new()).range_of(books => books.caught(:redfish))
+  range =
+    project(plan, 0, Books.new(), Chart.new(), gale: none).range_of(books => books.caught(:redfish))
   var hits = 0
   for seed in 1..=3000 {
     if range.low <= season_after(seed, plan, weeks: 8).books.caught(:redfish) <= range.high {
@@ -167,7 +169,7 @@ test "before any haul, each range of each plan holds about nine real seasons in 
   var rng = random.new(-1)
   for _ in 0..60 {
     plan = random_steady_plan(edit rng)
-    outlook = project(plan, 0, Books.new(), Chart.new())
+    outlook = project(plan, 0, Books.new(), Chart.new(), gale: none)
     real = seas.map(sea => figures_of(play_out(plan, 0, Books.new(), sea, none).books))
     for at in 0..10 {
       range = outlook.range_of(books => figures_of(books)[at])

@@ -29,14 +29,14 @@ pub data Trip {
 }
 
 // Returns the trip that the boat would make to this ground, if the others kept to the plan.
-pub fn considered(plan: Plan, week: Week, boat: Boat, ground: Ground, gale: Gale? = none) -> Trip {
+pub fn considered(plan: Plan, week: Week, boat: Boat, ground: Ground, gale: Gale?) -> Trip {
   neighbors = Boat.all.count(other => other != boat and plan.order(week, other).ground == ground)
   days_held = gale?.days_held(boat, ground) else 0
   Trip { week, boat, ground, net: plan.order(week, boat).net, neighbors, days_held }
 }
 
 // Returns none if the boat is to stay in port.
-pub fn planned(plan: Plan, week: Week, boat: Boat, gale: Gale? = none) -> Trip? {
+pub fn planned(plan: Plan, week: Week, boat: Boat, gale: Gale?) -> Trip? {
   claim result?.ground == plan.weeks[week][Int(boat)].ground
   claim if result is some(trip) {
     trip.week == week and trip.boat == boat and trip.net == plan.weeks[week][Int(boat)].net

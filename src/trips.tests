@@ -31,8 +31,8 @@ test "neighbors are the other boats on that ground in that week" {
   var plan = Plan.habitual()
   plan.set(1, :lunde, Order { ground: :vestfjord, net: :seine })
   plan.set(1, :havorn, Order { ground: none, net: :trawl })
-  expect planned(plan, 0, :terna)?.neighbors == 0
-  expect planned(plan, 1, :terna)?.neighbors == 1
-  expect planned(plan, 1, :havorn) is none
-  expect considered(plan, 1, :havorn, :vestfjord).neighbors == 2
+  expect planned(plan, 0, :terna, gale: none)?.neighbors == 0
+  expect planned(plan, 1, :terna, gale: none)?.neighbors == 1
+  expect planned(plan, 1, :havorn, gale: none) is none
+  expect considered(plan, 1, :havorn, :vestfjord, gale: none).neighbors == 2
 }
