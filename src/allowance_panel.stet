@@ -1,8 +1,11 @@
 // Draws how much of each allowance is gone, and how much the plan is projected to take.
 import extra/tui { Frame }
 import ./app { App }
-import ./fishery { Species }
+import ./fishery { Species, species_count }
 import ./look { danger, faint, plain, put_right, weight, weight_range }
+
+// A title, and the species.
+pub const height = 1 + species_count
 
 const bar_column = 9
 const bar_width = 28

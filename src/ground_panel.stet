@@ -2,10 +2,13 @@
 import extra/tui { Frame, Style }
 import ./app { App }
 import ./catch_columns { Layout }
-import ./fishery { Ground }
+import ./fishery { Ground, ground_count }
 import ./gales { Gale }
 import ./look { caution, danger, faint, good, plain, put_right, stormy, strong }
 import ./trips { Trip }
+
+// A title, the columns' headings and the grounds.
+pub const height = 2 + ground_count
 
 const neighbors_column = 16
 const run_column = 19

@@ -2,11 +2,14 @@
 import extra/tui { Frame, Style }
 import ./catch_columns
 import ./charts { Chart }
-import ./fishery { Boat, Ground, Species, Week }
+import ./fishery { Boat, Ground, Species, Week, boat_count }
 import ./hauls { Haul }
 import ./look { danger, faint, plain, put_right, stormy, strong }
 import ./seas { Bounds, stock_bounds }
 import ./seasons { Report }
+
+// `draw_panel` has a title, the columns' headings and the boats.
+pub const panel_height = 2 + boat_count
 
 const trip_column = 9
 const days_edge = 80

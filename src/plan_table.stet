@@ -1,9 +1,12 @@
 // Draws the table of boats by week, with what each boat has earned and is projected to earn.
 import extra/tui { Frame, Style }
 import ./app { App }
-import ./fishery { Boat, Week, week_count }
+import ./fishery { Boat, Week, boat_count, week_count }
 import ./look { danger, faint, money, money_range, plain, put_right, strong }
 import ./seasons { living }
+
+// A heading, the boats and the redfish.
+pub const height = 1 + boat_count + 1
 
 const first_week_column = 9
 const week_width = 6

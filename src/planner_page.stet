@@ -11,6 +11,9 @@ import ./seasons { living }
 // With this many rows, there's room for a blank one between the sections.
 pub const roomy_rows = rows + 4
 
+// The title, and the score.
+const heading_height = 2
+
 const keys: [(Str, Str)] = [
   ("1-6", "ground"),
   ("g s t", "net"),
@@ -24,23 +27,25 @@ const keys: [(Str, Str)] = [
 
 pub fn draw(state: App, is_roomy: Bool) -> Frame {
   gap = if is_roomy { 1 } else { 0 }
-  var page = Frame.new((columns, rows + 4 * gap))
+  table_top = heading_height + gap
+  allowances_top = table_top + plan_table.height + gap
+  week_top = allowances_top + allowance_panel.height + gap
+  advice_row = week_top + ground_panel.height + gap
+
+  var page = Frame.new((columns, if is_roomy { roomy_rows } else { rows }))
+  draw_heading(edit page, state)
+  plan_table.draw(edit page, table_top, state)
+  allowance_panel.draw(edit page, allowances_top, state)
+  draw_selected_week(edit page, week_top, state)
+  draw_advice(edit page, advice_row, state)
+  look.put_keys(edit page, keys)
+  page
+}
+
+fn draw_heading(edit page: Frame, state: App) {
   page.put(0, 0, "THE FISH YOU DIDN'T WANT", strong)
   look.put_right(edit page, columns, 0, state.season.title(), faint)
   draw_score(edit page, 1, state)
-  plan_table.draw(edit page, 2 + gap, state)
-  allowance_panel.draw(edit page, 9 + 2 * gap, state)
-  if state.season.reports.get(state.week) is some(report) {
-    haul_report.draw_panel(edit page, 14 + 3 * gap, state.week, report)
-    draw_gale(edit page, 21 + 3 * gap, state)  // The hauls' heading has their own week's gale.
-  } else {
-    ground_panel.draw(edit page, 14 + 3 * gap, state)
-    draw_gale(edit page, 14 + 3 * gap, state)
-  }
-
-  draw_advice(edit page, page.rows - 2, state)
-  look.put_keys(edit page, keys)
-  page
 }
 
 fn draw_score(edit page: Frame, row: Int, state: App) {
@@ -54,6 +59,19 @@ fn draw_score(edit page: Frame, row: Int, state: App) {
   page.append(money_range(score.low, score.high), strong)
   page.append(". Odds that all make {money(living)}: ", plain)
   page.append("{odds}%", look.risk_style(100 - odds))
+}
+
+// A week that has been played has its hauls, and any other has the list of grounds.
+fn draw_selected_week(edit page: Frame, top: Int, state: App) {
+  gale_row = if state.season.reports.get(state.week) is some(report) {
+    haul_report.draw_panel(edit page, top, state.week, report)
+    top + haul_report.panel_height  // The hauls' heading has their own week's gale.
+  } else {
+    ground_panel.draw(edit page, top, state)
+    top
+  }
+
+  draw_gale(edit page, gale_row, state)
 }
 
 // The gale has its week in brackets, since another week may be selected.
