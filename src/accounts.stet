@@ -6,6 +6,7 @@ import ./hauls { Haul }
 import ./plans { Plan }
 import ./seas { Sea }
 import ./trips { Trip }
+import ./week_rules { are_as_planned, free_days_before, keep_to_closures, keep_to_closures_before }
 
 pub type Books {
   weights: [Size; species_count] = [0; species_count],
@@ -54,49 +55,6 @@ pub fn Books.score(self) -> Int {
   @earned(@poorest_boat())
 }
 
-// Whether each boat that was to sail made the trip that the plan ordered, once, and no other did.
-pub spec fn are_as_planned(hauls: [Haul], plan: Plan, week: Week, gale: Gale?) -> Bool {
-  (every haul in hauls { trips.planned(plan, week, haul.trip.boat, gale) == haul.trip })
-    and every boat: Boat {
-      hauls.count(haul => haul.trip.boat == boat)
-        == if plan.order(week, boat).ground is none { 0 } else { 1 }
-    }
-}
-
-// Whether each boat fished on just those days when no gale held it, and every species on its ground
-// had allowance left in the morning. `monday` is the books as the week began.
-pub spec fn keep_to_closures(hauls: [Haul], monday: Books) -> Bool {
-  every haul in hauls {
-    haul.trip.days_held + haul.days <= days_per_week and every day in 0..days_per_week {
-      fished_on(day, haul)
-        == (day >= haul.trip.days_held and was_open(haul.trip.ground, day, hauls, monday))
-    }
-  }
-}
-
-// No ground ever reopens, so a haul's days come one after another, once the gale has let it go.
-spec fn fished_on(day: Int, haul: Haul) -> Bool {
-  haul.trip.days_held <= day < haul.trip.days_held + haul.days
-}
-
-// On how many of the days before this one no gale held the boat.
-spec fn free_days_before(day: Int, haul: Haul) -> Int { max(day - haul.trip.days_held, 0) }
-
-spec fn was_open(ground: Ground, day: Int, hauls: [Haul], monday: Books) -> Bool {
-  every species: Species {
-    ground.reputation(species) == 0
-      or monday.caught(species) + caught_before(day, hauls, species) < species.allowance
-  }
-}
-
-spec fn caught_before(day: Int, hauls: [Haul], species: Species) -> Int {
-  hauls.sum(haul => weight_before(day, haul, species))
-}
-
-spec fn weight_before(day: Int, haul: Haul, species: Species) -> Int {
-  min(haul.days, free_days_before(day, haul)) * haul.daily_catch(species)
-}
-
 // Plays one week of the plan in this sea and this gale, and returns a haul for each boat that was
 // to sail.
 pub fn Books.fish_week(edit self, plan: Plan, week: Week, sea: Sea, gale: Gale?) -> List<Haul> {
@@ -123,6 +81,7 @@ pub fn Books.fish_week(edit self, plan: Plan, week: Week, sea: Sea, gale: Gale?)
     }
   }
 
+  // The hauls are the trips that were ordered, in this sea, on just the days that the rules allow.
   claim are_as_planned(result, plan, week, gale)
   claim every haul in result { haul.is_from(sea) }
   claim keep_to_closures(result, old self)
@@ -147,50 +106,21 @@ pub fn Books.fish_week(edit self, plan: Plan, week: Week, sea: Sea, gale: Gale?)
 
   var fleet = Boat.all.filter_map(boat => Haul.new(try trips.planned(plan, week, boat, gale)))
   for day in 0..days_per_week {
-    invariant every haul in fleet {
-      if @is_open(haul.trip.ground) { haul.days == free_days_before(day, haul) }
-    }
-
-    invariant every haul in fleet { haul.days <= free_days_before(day, haul) }
+    // So far, the books match the hauls, and the hauls keep the rule about closures. No ground
+    // reopens, so a boat whose ground is open has lost no day to one.
     invariant every species: Species {
       @caught(species) == (old self).caught(species) + fleet.sum(haul => haul.weight(species))
     }
 
+    invariant keep_to_closures_before(day, fleet, old self)
     invariant every haul in fleet {
-      every past in 0..day {
-        fished_on(past, haul)
-          == (past >= haul.trip.days_held and was_open(haul.trip.ground, past, fleet, old self))
-      }
+      if @is_open(haul.trip.ground) { haul.days == free_days_before(day, haul) }
     }
 
     spec before = fleet
-    prove every species: Species {
-      caught_before(day, fleet, species) == fleet.sum(haul => haul.weight(species))
-    }
-
-    prove every ground: Ground { was_open(ground, day, fleet, old self) == @is_open(ground) }
+    proof week_rules.books_agree_with_hauls(day, fleet, old self, self)
     @fish_day(day, edit fleet, sea)
-
-    // Today's fishing doesn't change what had been caught by any morning so far.
-    prove every past in 0..=day {
-      every i in 0..fleet.size {
-        every species: Species {
-          weight_before(past, fleet[i], species) == weight_before(past, before[i], species)
-        }
-      }
-    }
-
-    prove every past in 0..=day {
-      every species: Species {
-        caught_before(past, fleet, species) == caught_before(past, before, species)
-      }
-    }
-
-    prove every past in 0..=day {
-      every ground: Ground {
-        was_open(ground, past, fleet, old self) == was_open(ground, past, before, old self)
-      }
-    }
+    proof week_rules.past_mornings_stand(day, before, fleet, old self)
   }
 
   fleet
@@ -199,6 +129,8 @@ pub fn Books.fish_week(edit self, plan: Plan, week: Week, sea: Sea, gale: Gale?)
 // Every boat goes by the books as they stood in the morning, so none is favored by its place in the
 // list.
 fn Books.fish_day(edit self, day: Int, edit fleet: [Haul], sea: Sea) {
+  // These claims are one day's share of those on `fish_week`, whose proof is built from them. A
+  // boat fishes just if the morning's books let it, and catches what it did on its earlier days.
   claim every i in 0..fleet.size {
     fleet[i].trip == (old fleet)[i].trip
       and ((old fleet)[i].days == 0 or fleet[i].daily_catches == (old fleet)[i].daily_catches)
@@ -207,10 +139,12 @@ fn Books.fish_day(edit self, day: Int, edit fleet: [Haul], sea: Sea) {
         == (old fleet)[i].days + if (old self).lets_fish(fleet[i].trip, day) { 1 } else { 0 }
   }
 
+  // An allowance that's gone loses no more.
   claim every species: Species {
     if (old self).is_used_up(species) { @caught(species) == (old self).caught(species) }
   }
 
+  // The books gain just what the hauls do.
   claim every species: Species {
     @caught(species) - fleet.sum(haul => haul.weight(species))
       == (old self).caught(species) - (old fleet).sum(haul => haul.weight(species))
@@ -221,6 +155,8 @@ fn Books.fish_day(edit self, day: Int, edit fleet: [Haul], sea: Sea) {
       == (old self).earned(boat) - (old fleet).sum(haul => haul.pay_for(boat))
   }
 
+  // That's at most one day's catch, which never shrinks. This limits how far an allowance goes
+  // over.
   claim every species: Species {
     0
       <= @caught(species) - (old self).caught(species)

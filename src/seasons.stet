@@ -1,7 +1,7 @@
 // One season, from the first plan to the final score. The real sea, and the gales that haven't been
 // announced, are private to this module.
 import random
-import ./accounts { Books, are_as_planned, keep_to_closures }
+import ./accounts { Books }
 import ./charts { Chart, count_fished, leaves_possible }
 import ./fishery { Boat, Ground, Percent, Species, Week, week_count }
 import ./gales { Gale, Weather, weather_rng }
@@ -10,6 +10,7 @@ import ./plans { Plan }
 import ./projections { Outlook, project }
 import ./seas { Estimate, Sea, stock_bounds }
 import ./trips
+import ./week_rules { are_as_planned, keep_to_closures }
 
 // What a boat has to earn in a season for its crew to live on.
 pub const living = 750_000
