@@ -85,6 +85,7 @@ pub type Season {
   }
   // On no day did a boat fish a closed ground or in a gale, and nothing else kept one from fishing.
   claim every report in @reports { keep_to_closures(report.hauls, report.books_before) }
+  // Nothing changes the sea, the gales or a played week, or widens an estimate.
   claim every method { @continues(old self) }
 
 // Whether this is the same season as `earlier`, with no played week changed or taken back, and no
@@ -251,12 +252,13 @@ pub fn Season.revise(edit self, plan: Plan) {
 pub fn Season.play_week(edit self) -> Week {
   require not @is_over()
 
+  // It adds one report, with the gale and the estimates that the player was shown. `continues` says
+  // that the earlier reports stay.
   claim result == old @reports.size
-  claim @reports.size == result + 1 and @reports[..result] == old @reports
-  claim @plan == old @plan and @sea == old @sea
+  claim @reports.size == result + 1
+  claim @plan == old @plan
   claim @reports[result].gale == (old self).announced_gale()
   claim @reports[result].chart_before == old @chart
-  claim @chart.is_within(old @chart)
 
   week = @reports.size
   books_before = @books
