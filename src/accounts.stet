@@ -106,8 +106,9 @@ pub fn Books.fish_week(edit self, plan: Plan, week: Week, sea: Sea, gale: Gale?)
 
   var fleet = Boat.all.filter_map(boat => Haul.new(try trips.planned(plan, week, boat, gale)))
   for day in 0..days_per_week {
-    // So far, the books match the hauls, and the hauls keep the rule about closures. No ground
-    // reopens, so a boat whose ground is open has lost no day to one.
+    // So far, the hauls are those that were ordered, the books match them, and they keep the rule
+    // about closures. No ground reopens, so a boat whose ground is open has lost no day to one.
+    invariant are_as_planned(fleet, plan, week, gale)
     invariant every species: Species {
       @caught(species) == (old self).caught(species) + fleet.sum(haul => haul.weight(species))
     }

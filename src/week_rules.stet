@@ -90,7 +90,7 @@ pub proof fn past_mornings_stand(day: Int, before: [Haul], after: [Haul], monday
     }
   }
 
-  // Each haul had caught as much by each of those mornings, and so had the whole fleet.
+  // Each haul had caught as much by each of those mornings.
   prove every past in 0..=day {
     every i in 0..after.size {
       every species: Species {
@@ -99,6 +99,7 @@ pub proof fn past_mornings_stand(day: Int, before: [Haul], after: [Haul], monday
     }
   }
 
+  // So had the whole fleet, and that's all that decides whether a ground was open.
   prove every past in 0..=day {
     every species: Species {
       caught_before(past, after, species) == caught_before(past, before, species)
