@@ -10,7 +10,7 @@ None.
 4. **Estimates.** A haul only narrows my estimates, and never rules out the truth.
 5. **The score.** A boat earns what its fish sold for, less its costs. The score is what the poorest boat earned, and I win only if every crew made a living.
 6. **The same result.** A season's number and plan always give the same result, to the krone, with gales or without. That holds for another go too, since only the plan carries over: the table, the projection and the hauls are those that I'd get by starting that season by its number and typing the same orders.
-7. **Sailing.** No week is played unless I answer y to "Sail week N?", apart from those that pass once every ground is closed.
+7. **Sailing.** No week is played unless I answer y to "Sail week N?", apart from those that pass once every ground is closed, which ends the season at once.
 8. **Played weeks.** A week that has been played can't be changed or taken back. These keys on the table are refused with a message, and never change my plan, the selection or undo:
    - With a played week selected, 1 to 6, p, g, s, t and f say "That week has been played. You can only change the weeks ahead.", even for the order that the week already has.
    - Until the season is over, r says "You can play this season again once it's over."
